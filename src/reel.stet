@@ -1,7 +1,6 @@
 // Reads the description of a simulated reel. Only the simulator looks at it: the finder has to work
 // out where the pages are from the sensors.
-
-pub type Polarity = positive | negative
+import ./rig { Polarity }
 
 // A kind of film: how bright its clearest and densest parts are, and how far a reading may stray.
 // These are on the sensors' scale, where 0 is black.

@@ -1,0 +1,12 @@
+// What the finder knows about the machine that it drives.
+//
+// Distances are in motor steps of 0.2 mm. A position counts steps from the start of the reel.
+
+// The sensors lie in a row across the film. The first and the last look at its rims, where no page
+// reaches, and the rest look at the picture.
+pub const sensor_count = 8
+
+// What the sensors saw at one position, from 0 for black to 255.
+pub type Reading = [u8; sensor_count]
+
+pub type Polarity = positive | negative
