@@ -1,4 +1,5 @@
 // Helpers for tests that need some film.
+import ./columns { Column, classify }
 import ./optics { Optics }
 import ./reel
 import ./rig { Reading }
@@ -11,4 +12,19 @@ pub fn readings_of(description: Str) -> List<Reading> {
   var optics = Optics.new(film), readings = List<Reading>()
   optics.read(film.length, edit readings)
   readings
+}
+
+pub fn columns_of(description: Str) -> List<Column> {
+  readings_of(description).map(reading => classify(reading))
+}
+
+// Makes columns of a positive from a sketch: `.` is empty, `~` faint, `_` paper and `#` print.
+pub fn sketch(looks: Str) -> List<Column> {
+  looks.bytes.map(letter => match letter {
+    '.' => Column { look: :empty, contrast: 0, peak: 40 }
+    '~' => Column { look: :faint, contrast: 15, peak: 60 }
+    '_' => Column { look: :paper, contrast: 180, peak: 220 }
+    '#' => Column { look: :print, contrast: 100, peak: 180 }
+    else => panic("a sketch has only four letters")
+  })
 }

@@ -10,3 +10,7 @@ pub const sensor_count = 8
 pub type Reading = [u8; sensor_count]
 
 pub type Polarity = positive | negative
+
+// Only a picture of this width is taken for a page.
+pub const narrowest_page = 80
+pub const widest_page = 192

@@ -1,0 +1,93 @@
+// Interprets the sensors' readings. A column is the film at one position.
+//
+// Each reading is compared with its own rims and not with a fixed level, so a splice's tape or a
+// change of film stock needs no calibration.
+import ./rig { Polarity, Reading, narrowest_page, sensor_count }
+
+// A picture has to differ from the rims by this much to be told from noise, and by `firm_contrast`
+// for its boundaries to be trusted.
+const visible_contrast = 8
+const firm_contrast = 24
+
+// A mark this narrow, with `speck_clearance` empty columns after it, is dust or noise.
+pub const widest_speck = 2
+const speck_clearance = 3
+
+pub type Look =
+  | empty  // like the rims
+  | faint  // there's something, but too little to judge
+  | paper  // an even picture, as in a page's margin
+  | print  // an uneven picture
+
+// `contrast` is how much brighter the picture is than the rims, and `peak` is the highest reading.
+pub data Column { look: Look, contrast: i16, peak: u8 }
+
+pub inline fn classify(reading: Reading) -> Column {
+  claim every level in reading { level <= result.peak }
+  claim reading.has(result.peak)
+
+  var total = 0, low = reading[1], high = reading[1]
+  for k in 1..sensor_count - 1 {
+    total += reading[k]
+    low = min(low, reading[k])
+    high = max(high, reading[k])
+  }
+
+  (left, right) = (reading[0], reading[sensor_count - 1])
+  contrast = (total - (Int(left) + right) * (sensor_count - 2) / 2) / (sensor_count - 2)
+  Column {
+    look: look_of(contrast.abs(), Int(high) - low),
+    contrast: i16(contrast),
+    peak: max(high, max(left, right)),
+  }
+}
+
+inline fn look_of(strength: Int, spread: Int) -> Look {
+  if strength < visible_contrast { return :empty }
+  if strength < firm_contrast { return :faint }
+  if spread <= 7 + strength / 32 { :paper } else { :print }
+}
+
+// Paper is lighter than its surroundings, so it's brighter than the rims only on a positive.
+pub fn polarity_of(columns: [Column]) -> Polarity {
+  if columns.sum(column => Int(column.contrast)) > 0 { :positive } else { :negative }
+}
+
+// Decides the polarity of the picture that these columns start with. It looks no further than the
+// narrowest page, since the next one may come after a splice, on another kind of film.
+pub fn leading_polarity(columns: [Column]) -> Polarity {
+  polarity_of(columns.first_items(narrowest_page))
+}
+
+// Whether the column holds something that can't be trusted as part of a page of this polarity.
+pub inline fn Column.is_murky(self, polarity: Polarity) -> Bool {
+  @look is not :empty and (@look is :faint or (@contrast > 0) != (polarity is :positive))
+}
+
+// Whether something wider than a speck starts at this column.
+pub spec fn has_picture_at(columns: [Column], at: Int) -> Bool {
+  0 <= at
+    and at + 2 < columns.size
+    and columns[at].look is not :empty
+    and columns[at + 1].look is not :empty
+    and columns[at + 2].look is not :empty
+}
+
+// Returns how many of the first columns are blank film, which may have specks on it.
+pub fn blank_length(columns: [Column]) -> Size {
+  claim result <= columns.size
+  claim every at in 0..result { not has_picture_at(columns, at) }
+
+  var at: Size = 0
+  while at < columns.size and (columns[at].look is :empty or is_speck(columns[at..])) { at += 1 }
+  at
+}
+
+fn is_speck(columns: [Column]) -> Bool {
+  for width in 1..=widest_speck {
+    after = columns.slice(width, width + speck_clearance) else return false
+    if after.all(column => column.look is :empty) { return true }
+  }
+
+  false
+}
