@@ -1,0 +1,78 @@
+// Finds the places where one page might end and the next begin. Some are false, such as a wide
+// gutter or a splice's joint, and the planner chooses among them.
+import ./columns { Column, Look, blank_length }
+import ./rig { Polarity }
+
+// A seam is the unprinted band that the margins of two touching pages make. A narrower one is just
+// the gutter between two columns of print, and a wider one doesn't say where the boundary is.
+const narrowest_seam = 3
+const widest_seam = 20
+
+const widest_margin = 6
+
+// A firm break is believed by itself, while a weaker one needs a page on both sides. No page
+// reaches across a certain one.
+pub const firm = 9
+pub const certain = 16
+
+// A page before the break would end at `start`, and a page after it would begin at `end`.
+// `murky_before` counts the murky columns before it, apart from those in gaps.
+pub data Break { start: Size, end: Size, strength: Size, murky_before: Size }
+
+// The columns have to start with a picture. The first break is at their start, and the last one
+// reaches their end.
+pub fn find_breaks(columns: [Column], polarity: Polarity) -> List<Break> {
+  var breaks: List<Break> = [Break { start: 0, end: 0, strength: certain, murky_before: 0 }]
+  var at: Size = 0, murky: Size = 0
+  while at < columns.size {
+    match columns[at].look {
+      :print => {
+        murky += Int(columns[at].is_murky(polarity))
+        at += 1
+      }
+      :empty => {
+        end = at + blank_length(columns[at..])
+        if end == columns.size { break }
+        strength = gap_strength(columns, at, end)
+        breaks.push(Break { start: at, end, strength, murky_before: murky })
+        at = end
+      }
+      :paper | :faint => {
+        width = run_length(columns[at..], look => look is :paper | :faint)
+        strength = seam_strength(columns, at, at + width)
+        middle = at + width / 2
+        murky += columns[at..middle].count(column => column.is_murky(polarity))
+        if strength >= narrowest_seam {
+          breaks.push(Break { start: middle, end: middle, strength, murky_before: murky })
+        }
+
+        at += width
+        murky += columns[middle..at].count(column => column.is_murky(polarity))
+      }
+    }
+  }
+
+  breaks.push(Break { start: at, end: columns.size, strength: certain, murky_before: murky })
+  breaks
+}
+
+fn run_length(columns: [Column], belongs: fn(Look) -> Bool) -> Size {
+  columns.find_where(column => not belongs(column.look)) else columns.size
+}
+
+// Margins count for more than width, since they're what tells a narrow gap from a splice's joint.
+fn gap_strength(columns: [Column], start: Size, end: Size) -> Size {
+  before = columns[..start].last_items(widest_margin)
+  after = columns[end..].first_items(widest_margin)
+  end - start + 2 * (paper_count(before) + paper_count(after))
+}
+
+fn seam_strength(columns: [Column], start: Size, end: Size) -> Size {
+  is_between_print = 0 < start
+    and end < columns.size
+    and columns[start - 1].look is :print
+    and columns[end].look is :print
+  if is_between_print and end - start <= widest_seam { paper_count(columns[start..end]) } else { 0 }
+}
+
+fn paper_count(columns: [Column]) -> Size { columns.count(column => column.look is :paper) }

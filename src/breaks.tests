@@ -1,0 +1,46 @@
+import ./films { columns_of, sketch }
+
+// Returns the start, end and strength of each break between the first and the last.
+fn inner_breaks(columns: [Column]) -> List<(Int, Int, Int)> {
+  breaks = find_breaks(columns, :positive)
+  breaks[1..breaks.size - 1].map(each => (Int(each.start), Int(each.end), Int(each.strength)))
+}
+
+test "a gap is stronger with margins beside it" {
+  expect inner_breaks(sketch("######....######")) == [(6, 10, 4)]
+  expect inner_breaks(sketch("###___....___###")) == [(6, 10, 16)]
+}
+
+test "a speck doesn't split a gap" {
+  expect inner_breaks(sketch("###....#....###")) == [(3, 12, 9)]
+}
+
+test "a seam is cut in its middle" {
+  expect inner_breaks(sketch("####________####")) == [(8, 8, 8)]
+}
+
+test "a thin gutter, a wide unprinted band and a band of fog aren't seams" {
+  expect inner_breaks(sketch("###__###{"_".repeat(21)}###~~~~~~~~###")).is_empty()
+}
+
+test "the last break is the blank film at the end, if there's any" {
+  expect find_breaks(sketch("#~~#"), :positive).last()
+    == Break { start: 4, end: 4, strength: certain, murky_before: 2 }
+  expect find_breaks(sketch("####.."), :negative).last()
+    == Break { start: 4, end: 6, strength: certain, murky_before: 4 }
+}
+
+test "on film, a gap is certain, a seam is found and a joint is weak" {
+  columns = columns_of("positive; page 120; gap 4; page 120; splice 30 50; page 130")
+  [gap, seam, joint] = inner_breaks(columns) else panic("expected three breaks")
+  expect gap.0 == 121 and gap.1 == 123 and gap.2 >= certain
+  expect 242 <= seam.0 <= 246
+  expect joint.0 == 307 and joint.2 < firm
+}
+
+test "breaks are in order, with some picture between them" (looks: List<Look>) {
+  columns = sketch("###") + looks.map(look => Column { look, contrast: 50, peak: 90 })
+  breaks = find_breaks(columns, :positive)
+  for i in 1..breaks.size { expect breaks[i - 1].end < breaks[i].start <= breaks[i].end }
+  expect breaks.last()?.end == columns.size
+}
