@@ -1,0 +1,98 @@
+import random
+
+// Makes a lookahead from the position and strength of each seam, and the picture's whole length.
+fn seams(inner: [(Size, Size)], length: Size, usual_width: Int? = none) -> Lookahead {
+  var breaks = List<Break>()
+  for (at, strength) in [(Size(0), Size(certain))] + inner + [(length, Size(certain))] {
+    breaks.push(Break { start: at, end: at, strength, murky_before: 0 })
+  }
+
+  Lookahead { breaks, is_open: false, usual_width }
+}
+
+test "a picture by itself is a page, unless it's too narrow or too wide" {
+  expect seams([], each(80, 192)).first_piece() == :page(1)
+  expect seams([], each(60, 210)).first_piece() == :doubt(1)
+}
+
+test "a murky picture is doubtful" {
+  var lookahead = seams([], 140)
+  lookahead.breaks[1].murky_before = 9
+  expect lookahead.first_piece() == :doubt(1)
+}
+
+test "film further on decides between a gutter and a seam" {
+  // The first two breaks are alike, but only one of them leaves room for a whole second page.
+  expect seams([(90, 6), (150, 6), (200, 20)], 300).first_piece() == :page(1)
+  expect seams([(90, 6), (150, 6), (320, 20)], 420).first_piece() == :page(2)
+}
+
+test "a boundary that could be in either of two places is doubtful, unless widths are known" {
+  expect seams([(100, 6), (150, 6)], 250).first_piece() == :doubt(3)
+  expect seams([(90, 6)], 180).first_piece() == :doubt(2)
+  expect seams([(90, 6)], 180, usual_width: 90).first_piece() == :page(1)
+  expect seams([(90, 6)], 180, usual_width: 180).first_piece() == :page(2)
+}
+
+test "only a firm break can part a page from a doubtful piece" {
+  expect seams([(120, firm)], 400).first_piece() == :page(1)
+  expect seams([(120, firm - 1)], 400).first_piece() == :doubt(2)
+}
+
+test "a picture that runs out of the lookahead may be the start of a page" {
+  var lookahead = seams([(180, 5)], 220)
+  expect lookahead.first_piece() == :doubt(2)
+  lookahead.is_open = true
+  expect lookahead.first_piece() == :page(1)
+}
+
+// The plain version tries every layout. Its numbers are written out, so that it shares nothing with
+// the code.
+fn every_cost(lookahead: Lookahead, from: Int) -> List<Int> {
+  breaks = lookahead.breaks
+  if from == breaks.size - 1 { return [0] }
+
+  var costs = List<Int>()
+  for to in from + 1..breaks.size {
+    inside = breaks[from + 1..to].map(passed => Int(passed.strength))
+    width = breaks[to].start - breaks[from].end
+    is_unfinished = lookahead.is_open and to == breaks.size - 1
+    is_page = (width >= 74 or is_unfinished)
+      and width <= 198
+      and inside.all(s => s < 16)
+      and breaks[to].murky_before - breaks[from].murky_before <= 8
+    is_doubt = breaks[from].strength >= 9 and breaks[to].strength >= 9 and inside.all(s => s < 9)
+
+    var page = 3 * inside.sum() + 3 * max(12 - breaks[to].strength, 0)
+    if lookahead.usual_width is some(usual) and not is_unfinished {
+      page += min((width - usual).abs() / 3, 20)
+    }
+
+    if is_page {
+      costs.append(every_cost(lookahead, to).map(later => page + later))
+    }
+
+    if is_doubt {
+      costs.append(every_cost(lookahead, to).map(later => 40 + width + later))
+    }
+  }
+
+  costs
+}
+
+test "the least cost is the least of all layouts" (seed: u32, is_open: Bool, usual: u8?) {
+  var rng = random.new(seed), lookahead = seams([], 0)
+  lookahead.breaks.truncate(1)
+  var end: Size = 0, murky: Size = 0
+  for left in reverse 0..rng.between(1, 10) {
+    start = end + rng.between(1, 130)
+    end = start + rng.below(2) * rng.below(20)
+    murky += rng.below(2) * rng.below(7)
+    strength = if left == 0 { certain } else { rng.between(3, 18) }
+    lookahead.breaks.push(Break { start, end, strength, murky_before: murky })
+  }
+
+  lookahead.is_open = is_open
+  lookahead.usual_width = usual.map(width => Int(width))
+  for from, cost in lookahead.least_costs() { expect cost == every_cost(lookahead, from).min() }
+}
