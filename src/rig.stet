@@ -14,3 +14,12 @@ pub type Polarity = positive | negative
 // Only a picture of this width is taken for a page.
 pub const narrowest_page = 80
 pub const widest_page = 192
+
+// The sensors are this far ahead of the middle of the camera's view, so this is the lookahead.
+pub const sensor_lead = 640
+
+// The camera sees this many steps, half on either side of its position.
+pub const view_width = 256
+
+// Captures this far apart show every page whole, wherever its boundaries are.
+pub const overlap_stride = view_width - widest_page

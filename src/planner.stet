@@ -1,0 +1,72 @@
+// Decides what the next stretch of film is: blank, a page or doubtful.
+import ./boundaries { Lookahead }
+import ./breaks { certain, find_breaks }
+import ./columns { Column, blank_length, has_picture_at, leading_polarity }
+import ./rig { Polarity, overlap_stride, sensor_lead, view_width }
+
+pub type Length = Int where 1 <= it <= sensor_lead
+pub type PageWidth = Int where 1 <= it <= view_width
+
+pub type Verdict = blank(Length) | page(PageWidth, Polarity) | doubt(Length)
+
+// What the film before the lookahead ended with. A page can't begin after an `unfinished_doubt`,
+// since that stopped in the middle of a picture.
+type Behind = clear | doubt | unfinished_doubt
+
+pub type Planner { behind: Behind = :clear, usual_width: Int? = none }
+
+pub fn Planner.new() -> Planner { Planner {} }
+
+// `ahead` starts where the last verdict ended. It's shorter than `sensor_lead` only if the film
+// ends there.
+pub fn Planner.next(edit self, ahead: [Column]) -> Verdict {
+  require 0 < ahead.size <= sensor_lead
+
+  // Nothing wider than a speck is called blank.
+  claim if result is :blank(length) {
+    every at in 0..length { not has_picture_at(ahead, at) }
+  }
+
+  blank = blank_length(ahead)
+
+  // Film that looks blank between two doubtful pieces may be a part of a page that's too faint to
+  // see, so if it's short, it joins them.
+  may_join = @behind is not :clear and blank < min(overlap_stride, ahead.size)
+  if blank == 0 or may_join {
+    picture = ahead[blank..]
+    polarity = leading_polarity(picture)
+    breaks = find_breaks(picture, polarity)
+    last = breaks.size - 1
+    is_open = ahead.size == sensor_lead and breaks[last].start + certain > picture.size
+    lookahead = Lookahead { breaks, is_open, usual_width: @usual_width }
+    match @first_piece(lookahead) {
+      :doubt(end) if is_open and end == last => {
+        // Stop well short, since a break at the very end of the lookahead wouldn't have been found.
+        @behind = :unfinished_doubt
+        return :doubt(sensor_lead / 2)
+      }
+      :doubt(end) => {
+        @behind = :doubt
+        return :doubt(blank + lookahead.breaks[end].start)
+      }
+      :page(end) if blank == 0 => {
+        width = lookahead.breaks[end].start
+        @behind = :clear
+        @usual_width = (width + (@usual_width else width)) / 2
+        return :page(width, polarity)
+      }
+      :page(_) => {}  // The blank film before it comes first.
+    }
+  }
+
+  @behind = :clear
+  :blank(blank)
+}
+
+fn Planner.first_piece(self, lookahead: Lookahead) -> boundaries.Piece {
+  if @behind is :unfinished_doubt {
+    :doubt(lookahead.firm_break_from(1))
+  } else {
+    lookahead.first_piece()
+  }
+}
