@@ -89,7 +89,7 @@ inline fn sharp_row(features: [Feature], stock: Stock, position: Int) -> Row {
         for k in 0..sensor_count { ink[k] = max(ink[k], print[k]) }
       }
       :splice => {
-        joint = (feature.start + feature.end - joint_width) / 2
+        joint = feature.middle() - joint_width / 2
         if joint <= position < joint + joint_width { return [4; sensor_count] }
         has_tape = true
       }

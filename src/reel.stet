@@ -18,6 +18,8 @@ pub type Mark =
 // A mark on the steps from `start` up to, but not including, `end`.
 pub data Feature { mark: Mark, start: Int, end: Int }
 
+pub fn Feature.middle(self) -> Int { (@start + @end) / 2 }
+
 // The features are in order of their starts.
 pub type Reel { pub readonly features: List<Feature>, pub readonly length: Int }
 

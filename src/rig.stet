@@ -23,3 +23,32 @@ pub const view_width = 256
 
 // Captures this far apart show every page whole, wherever its boundaries are.
 pub const overlap_stride = view_width - widest_page
+
+// The film is threaded with its start at the sensors.
+pub const threaded_position = -sensor_lead
+
+// The motor may end a move this far short or long when a splice goes through its rollers.
+pub const worst_slip = 6
+
+// The camera's lamp, as a percentage of the sensors' own light.
+pub type Lamp = Int where 1 <= it <= 800
+
+pub type Glass = open | closed
+
+pub port Machine {
+  // Winds the film, backward if `steps` is negative. Returns the position that's then under the
+  // camera, which an encoder measures on the film itself.
+  wind(steps: Int) -> Int
+
+  // Appends a reading for each position that has passed the sensors for the first time, in order.
+  // There are none beyond the end of the reel.
+  read_sensors(edit readings: List<Reading>)
+
+  // Returns where the glass is afterward.
+  move_glass(to: Glass) -> Glass
+
+  set_lamp(lamp: Lamp)
+
+  // Takes a picture, and labels it.
+  capture(number: Int, position: Int)
+}
