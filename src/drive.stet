@@ -1,0 +1,61 @@
+// Moves the film and works the glass.
+import ./rig { Lamp, Machine, threaded_position, worst_slip }
+
+// A move to a frame stops this far short first, so that a slip on the long part can't overrun it.
+const approach = worst_slip + 2
+
+// A slipping film still gets a step further each time, so this many moves leave some to spare.
+const most_moves = 2 * approach
+
+pub table Fault  | message: LogLine {
+  jammed         | "the film is jammed"
+  glass_not_open | "the glass won't open"
+  glass_not_shut | "the glass won't close"
+}
+
+// `position` is the encoder's latest answer.
+pub type Drive {
+  pub readonly position: Int = threaded_position,
+  pub readonly steps_reversed: Int = 0,
+}
+
+pub fn Drive.new() -> Drive { Drive {} }
+
+pub fn open_glass() {
+  if Machine.move_glass(:open) is not :open { fail Fault.glass_not_open }
+}
+
+// Winds forward until the camera is at this position or beyond it.
+pub fn Drive.reach(edit self, target: Int) {
+  for _ in 0..most_moves {
+    if @position >= target { return }
+    @wind_to(target)
+  }
+
+  if @position < target { fail Fault.jammed }
+}
+
+pub fn Drive.stop_at(edit self, target: Int) {
+  claim if succeeds { @position == target }
+
+  @reach(target - approach)
+  for _ in 0..most_moves {
+    if @position == target { return }
+    @wind_to(target)
+  }
+
+  if @position != target { fail Fault.jammed }
+}
+
+fn Drive.wind_to(edit self, target: Int) {
+  reached = Machine.wind(target - @position)
+  @steps_reversed += max(@position - reached, 0)
+  @position = reached
+}
+
+// Leaves the glass closed, so that the caller can record the picture before anything else can fail.
+pub fn Drive.photograph(self, number: Int, lamp: Lamp) {
+  if Machine.move_glass(:closed) is not :closed { fail Fault.glass_not_shut }
+  Machine.set_lamp(lamp)
+  Machine.capture(number, @position)
+}
