@@ -1,0 +1,146 @@
+// The record of what has been captured. It accounts for the film in order, a stretch at a time.
+import ./rig { Lamp, Polarity, overlap_stride, view_width, widest_page }
+
+pub type Kind = page | doubtful
+
+// A capture at `position`, which stands for the film from `start` up to `end`. That's a whole page,
+// or else one slice of a doubtful stretch.
+pub data Frame {
+  number: Int,
+  position: Int,
+  start: Int,
+  end: Int,
+  kind: Kind,
+  polarity: Polarity,
+  lamp: Lamp,
+}
+
+// `first` and `last` are the numbers of the frames that cover it.
+pub data Stretch { start: Int, end: Int, first: Int, last: Int }
+
+// All the film before `done` has been captured or passed over.
+pub type Catalog { pub readonly frames: List<Frame> = [], pub readonly done: Int = 0 }
+  claim every i, frame in @frames { frame.number == i + 1 and frame.position < @done }
+  claim every j in 0..@frames.size {
+    every i in 0..j { @frames[i].position < @frames[j].position }
+  }
+  claim every frame in @frames { is_centered(frame) }
+
+spec fn is_centered(frame: Frame) -> Bool {
+  width = frame.end - frame.start
+  fits(frame.kind, width) and frame.position == frame.start + width / 2
+}
+
+pub spec fn fits(kind: Kind, width: Int) -> Bool {
+  1 <= width <= if kind is :page { view_width } else { overlap_stride }
+}
+
+// Whether all the film from `start` up to `end` is in the frame's picture.
+spec fn shows(frame: Frame, start: Int, end: Int) -> Bool {
+  frame.position - view_width / 2 <= start and end <= frame.position + view_width / 2
+}
+
+pub fn Catalog.new() -> Catalog { Catalog {} }
+
+pub fn Catalog.pass_over(edit self, length: Size) {
+  claim @frames == old @frames and @done == old @done + length
+
+  @done += length
+}
+
+pub fn Catalog.next_number(self) -> Int { @frames.size + 1 }
+
+// Where to stop to capture the next `width` steps.
+pub fn Catalog.next_position(self, width: Size) -> Int { @done + width / 2 }
+
+pub fn Catalog.add(edit self, kind: Kind, width: Size, polarity: Polarity, lamp: Lamp) {
+  proved require fits(kind, width)
+
+  @frames.push(Frame {
+    number: @next_number(),
+    position: @next_position(width),
+    start: @done,
+    end: @done + width,
+    kind,
+    polarity,
+    lamp,
+  })
+
+  @done += width
+}
+
+// Joins the doubtful frames that follow one another with no film between them.
+pub fn Catalog.doubtful_stretches(self) -> List<Stretch> {
+  // Every doubtful frame is reported.
+  claim every frame in @frames {
+    if frame.kind is :doubtful {
+      any stretch in result { stretch.first <= frame.number <= stretch.last }
+    }
+  }
+
+  claim every stretch in result { is_covered(stretch, @frames) }
+
+  var stretches = List<Stretch>()
+  for frame in @frames {
+    if frame.kind is :page { continue }
+    if edit stretches.last() is some(open)
+        and open.last == frame.number - 1
+        and open.end == frame.start {
+      open.end = frame.end
+      open.last = frame.number
+    } else {
+      stretches.push(Stretch {
+        start: frame.start,
+        end: frame.end,
+        first: frame.number,
+        last: frame.number,
+      })
+    }
+  }
+
+  stretches
+}
+
+// Whether the stretch's frames are doubtful, and stand for all of it with nothing left between
+// them.
+spec fn is_covered(stretch: Stretch, frames: [Frame]) -> Bool {
+  1 <= stretch.first <= stretch.last <= frames.size
+    and frames[stretch.first - 1].start == stretch.start
+    and frames[stretch.last - 1].end == stretch.end
+    and (every i in stretch.first - 1..stretch.last { frames[i].kind is :doubtful })
+    and (every i in stretch.first..stretch.last { frames[i - 1].end == frames[i].start })
+}
+
+pub proof fn a_page_is_whole_in_its_picture(catalog: Catalog) {
+  claim every frame in catalog.frames { shows(frame, frame.start, frame.end) }
+}
+
+// The harm that doubt mustn't do: wherever a page really lies, the linguist gets it in one piece.
+pub proof fn no_page_in_doubt_is_cut(catalog: Catalog, stretch: Stretch, start: Int, width: Int) {
+  require is_covered(stretch, catalog.frames)
+  require 1 <= width <= widest_page, stretch.start <= start + width / 2 < stretch.end
+  claim any frame in catalog.frames {
+    frame.kind is :doubtful and shows(frame, start, start + width)
+  }
+
+  slice =
+    catalog.frames[slice_at(catalog.frames, stretch.first - 1, stretch.last, start + width / 2)]
+  prove slice.kind is :doubtful and shows(slice, start, start + width)
+}
+
+// Returns the index of the frame that stands for this position, among some that leave no film out.
+spec fn slice_at(frames: [Frame], from: Int, to: Int, position: Int) -> Int {
+  require 0 <= from < to <= frames.size
+  require frames[from].start <= position < frames[to - 1].end
+  require every i in from + 1..to { frames[i - 1].end == frames[i].start }
+  claim from <= result < to and frames[result].start <= position < frames[result].end
+
+  if position < frames[from].end { from } else { slice_at(frames, from + 1, to, position) }
+}
+
+pub proof fn captures_in_doubt_overlap(catalog: Catalog, stretch: Stretch) {
+  require is_covered(stretch, catalog.frames)
+  claim every i in stretch.first..stretch.last {
+    catalog.frames[i].position - catalog.frames[i - 1].position <= view_width - widest_page
+  }
+}
