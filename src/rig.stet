@@ -31,7 +31,8 @@ pub const threaded_position = -sensor_lead
 pub const worst_slip = 6
 
 // The camera's lamp, as a percentage of the sensors' own light.
-pub type Lamp = Int where 1 <= it <= 800
+pub const brightest_lamp = 800
+pub type Lamp = Int where 1 <= it <= brightest_lamp
 
 pub type Glass = open | closed
 
