@@ -1,0 +1,76 @@
+// Runs a reel through the machine, and captures what's on it.
+import ./catalog { Catalog, Kind }
+import ./columns { polarity_of }
+import ./drive { Drive, Fault, open_glass }
+import ./exposure { lamp_for }
+import ./planner { Planner }
+import ./rig { Polarity, overlap_stride, sensor_lead, view_width }
+import ./track { Track }
+
+// After a fault, the catalog has the frames that were captured before it.
+pub data Outcome { catalog: Catalog, steps_reversed: Int, fault: Fault? }
+
+type Run { drive: Drive, track: Track, planner: Planner, catalog: Catalog }
+
+pub fn scan_reel() -> Outcome {
+  var run = Run {
+    drive: Drive.new(),
+    track: Track.new(),
+    planner: Planner.new(),
+    catalog: Catalog.new(),
+  }
+
+  var fault: Fault? = none
+  run.capture_all() catch e { fault = e }
+  Outcome { steps_reversed: run.drive.steps_reversed, catalog: take run.catalog, fault }
+}
+
+fn Run.capture_all(edit self) {
+  open_glass()
+  loop {
+    // No frame that's still to come is centered before `done`. So the camera can wait there, which
+    // gives the longest lookahead that needs no reversing.
+    done = @catalog.done
+    @drive.reach(done)
+    @track.read_sensors()
+    @track.forget_before(done - view_width / 2)
+    ahead = @track.between(done, done + sensor_lead)
+    if ahead.is_empty() { return }
+
+    match @planner.next(ahead) {
+      :blank(length) => @catalog.pass_over(length)
+      :page(width, polarity) => @capture_page(width, polarity)
+      :doubt(length) => @cover(length)
+    }
+  }
+}
+
+fn Run.capture_page(edit self, width: planner.PageWidth, polarity: Polarity) {
+  @drive.stop_at(@catalog.next_position(width))
+  lamp = lamp_for(@track.between(@catalog.done, @catalog.done + width))
+  @capture(:page, width, polarity, lamp)
+}
+
+// Captures doubtful film in even slices, each narrow enough for the pictures to overlap.
+fn Run.cover(edit self, length: planner.Length) {
+  var left: Int = length
+  while left > 0 {
+    width = left / left.ceil_div(overlap_stride)
+    position = @catalog.next_position(width)
+    @drive.stop_at(position)
+
+    // A page may be anywhere in the picture, so all of it is metered.
+    @track.read_sensors()
+    view = @track.between(position - view_width / 2, position + view_width / 2)
+    @capture(:doubtful, width, polarity_of(view), lamp_for(view))
+    left -= width
+  }
+}
+
+fn Run.capture(edit self, kind: Kind, width: Size, polarity: Polarity, lamp: rig.Lamp) {
+  proved require catalog.fits(kind, width)
+
+  @drive.photograph(@catalog.next_number(), lamp)
+  @catalog.add(kind, width, polarity, lamp)
+  open_glass()
+}
