@@ -1,11 +1,18 @@
 // Helpers for tests that need some film.
 import ./columns { Column, classify }
+import ./invent
 import ./optics { Optics }
 import ./reel
 import ./rig { Reading }
 
 // Reads a description that has semicolons between its lines.
 pub fn reel_of(description: Str) -> reel.Reel { reel.parse(description.replace(";", "\n")) }
+
+pub fn invented(pages: u32, seed: u32) -> Text {
+  var description = List<u8>()
+  invent.describe_reel(pages, seed, lines => description.extend(lines))
+  description.utf8_lossy()
+}
 
 pub fn readings_of(description: Str) -> List<Reading> {
   film = reel_of(description)

@@ -1,6 +1,7 @@
 // The command. It puts a reel on the simulated machine, scans it and prints the position list.
 import cli
 import io
+import ./invent
 import ./reel
 import ./report
 import ./rig { Machine }
@@ -10,13 +11,21 @@ import ./simulator { Simulator }
 // Finds the pages on simulated microfilm, and stops each one under the camera.
 type Command =
   | scan(reel: cli.File?)  // scan the reel that a file or standard input describes
+  | invent(Invention)      // print the description of a made-up reel
+
+data Invention {
+  pages: u32 = 1000,  // how many pages it has
+  seed: u32 = 1,      // which reel to make
+}
 
 Command is cli.Cli
+Invention is cli.Cli
 
 fn main() -> u8 {
   command = cli.read<Command>("framefinder") catch e { return cli.report(e) }
   match command {
     :scan(file) => run_scan(file?.path())
+    :invent(invention) => run_invent(invention)
   }
 }
 
@@ -33,6 +42,14 @@ fn run_scan(path: Path?) -> u8 {
   io.with_stdout(add => report.write(outcome, add)) catch e { return report_lost_output(e) }
   fault = outcome.fault else return 0
   io.report(1, "framefinder: {fault.message}, so the list is incomplete")
+}
+
+fn run_invent(invention: Invention) -> u8 {
+  io.with_stdout(add => invent.describe_reel(invention.pages, invention.seed, add)) catch e {
+    return report_lost_output(e)
+  }
+
+  0
 }
 
 fn report_lost_output(error: io.Error) -> u8 {

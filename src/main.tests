@@ -1,5 +1,6 @@
 // These tests run the real main on a simulated computer.
 import server/scenarios { CommandResult, run_command }
+import ./films
 
 const header: Str = "frame\tposition\tstart\tend\tfilm\tlamp\tkind\n"
 
@@ -60,5 +61,13 @@ test "wrong input exits with 2" with scenarios {
     }
 
     expect run_command("rewind").exit_code == 2
+  })
+}
+
+test "invent prints the reel for its options" with scenarios {
+  with_tool(() => {
+    expect run_command("invent --pages 3 --seed 9")
+      == CommandResult { stdout: films.invented(3, 9) }
+    expect run_command("invent --pages -1").exit_code == 2
   })
 }
