@@ -1,5 +1,5 @@
 // Finds the places where one page might end and the next begin. Some are false, such as a wide
-// gutter or a splice's joint, and the planner chooses among them.
+// gutter, and the planner chooses among them.
 import ./columns { Column, Look, blank_length }
 import ./rig { Polarity }
 
@@ -8,6 +8,7 @@ import ./rig { Polarity }
 const narrowest_seam = 3
 const widest_seam = 20
 
+const narrowest_margin = 3
 const widest_margin = 6
 
 // A firm break is believed by itself, while a weaker one needs a page on both sides. No page
@@ -34,7 +35,10 @@ pub fn find_breaks(columns: [Column], polarity: Polarity) -> List<Break> {
         end = at + blank_length(columns[at..])
         if end == columns.size { break }
         strength = gap_strength(columns, at, end)
-        breaks.push(Break { start: at, end, strength, murky_before: murky })
+        if strength > 0 {
+          breaks.push(Break { start: at, end, strength, murky_before: murky })
+        }
+
         at = end
       }
       :paper | :faint => {
@@ -61,10 +65,12 @@ fn run_length(columns: [Column], belongs: fn(Look) -> Bool) -> Size {
 }
 
 // Margins count for more than width, since they're what tells a narrow gap from a splice's joint.
+// Where print runs right up to a narrow band, that's no sign of a boundary at all.
 fn gap_strength(columns: [Column], start: Size, end: Size) -> Size {
-  before = columns[..start].last_items(widest_margin)
-  after = columns[end..].first_items(widest_margin)
-  end - start + 2 * (paper_count(before) + paper_count(after))
+  before = paper_count(columns[..start].last_items(widest_margin))
+  after = paper_count(columns[end..].first_items(widest_margin))
+  if end - start < firm and max(before, after) < narrowest_margin { return 0 }
+  end - start + 2 * (before + after)
 }
 
 fn seam_strength(columns: [Column], start: Size, end: Size) -> Size {

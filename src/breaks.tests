@@ -7,7 +7,9 @@ fn inner_breaks(columns: [Column]) -> List<(Int, Int, Int)> {
 }
 
 test "a gap is stronger with margins beside it" {
-  expect inner_breaks(sketch("######....######")) == [(6, 10, 4)]
+  expect inner_breaks(sketch("######....######")).is_empty()
+  expect inner_breaks(sketch("######.........######")) == [(6, 15, 9)]
+  expect inner_breaks(sketch("######....___###")) == [(6, 10, 10)]
   expect inner_breaks(sketch("###___....___###")) == [(6, 10, 16)]
 }
 
@@ -30,12 +32,11 @@ test "the last break is the blank film at the end, if there's any" {
     == Break { start: 4, end: 6, strength: certain, murky_before: 4 }
 }
 
-test "on film, a gap is certain, a seam is found and a joint is weak" {
+test "on film, a gap is certain, a seam is found and a joint is no break" {
   columns = columns_of("positive; page 120; gap 4; page 120; splice 30 50; page 130")
-  [gap, seam, joint] = inner_breaks(columns) else panic("expected three breaks")
+  [gap, seam] = inner_breaks(columns) else panic("expected two breaks")
   expect gap.0 == 121 and gap.1 == 123 and gap.2 >= certain
   expect 242 <= seam.0 <= 246
-  expect joint.0 == 307 and joint.2 < firm
 }
 
 test "breaks are in order, with some picture between them" (looks: List<Look>) {

@@ -43,6 +43,7 @@ test "the polarity may change at a splice" {
 test "overlapping pages, a wide page, a scrap and fog are doubtful, and their neighbors aren't" {
   trouble = each(
     "page 140; overlap 30; page 140",
+    "page 142; overlap 46; splice 30 52; page 140",
     "page 3000",
     "page 30",
     "fog 450; page 140; gap 10; page 140; gap 10; page 140",
