@@ -5,6 +5,7 @@
 // on, and the rest is worked out again when more film has been seen.
 import ./breaks { Break, certain, firm }
 import ./rig { narrowest_page, widest_page }
+import ./widths { Widths }
 
 // How far blur and uneven margins can put a measured width from the true one.
 const width_error = 6
@@ -12,23 +13,19 @@ const width_error = 6
 const most_murky_columns = 8
 
 // Passing over a break costs its strength, and cutting at it costs what it lacks of
-// `free_cut_strength`. So the two are even at a strength of 6, where gutters and seams look alike.
+// `free_cut_strength`. So the two are even at a strength of 4, where gutters and seams look alike.
 const cost_per_strength = 3
-const free_cut_strength = 12
-
-// An odd width is a hint and no more, so its cost is capped.
-const steps_per_cost = 3
-const most_width_cost = 20
+const free_cut_strength = 8
 
 // Giving up costs this, and 1 more for each step.
 const doubt_base_cost = 40
 
 // The boundary is unclear if a layout that puts it elsewhere costs less than this much more.
-const safe_lead = 10
+const safe_lead = 13
 const same_boundary_steps = 12
 
 // `is_open` says that the last picture may go on beyond the last break.
-pub data Lookahead { breaks: List<Break>, is_open: Bool, usual_width: Int? }
+pub data Lookahead { breaks: List<Break>, is_open: Bool, widths: Widths }
 
 // Each case has the index of the break at which the piece ends.
 pub type Piece = page(Size) | doubt(Size)
@@ -90,7 +87,7 @@ inline fn Lookahead.each_choice(self, from: Size, rest: [Int?], offer: fn(Choice
 
     is_unfinished = @is_open and to == @breaks.size - 1
     if rest[to] is some(later) and (is_unfinished or width >= narrowest_page - width_error) {
-      oddness = if is_unfinished { 0 } else { width_cost(width, @usual_width) }
+      oddness = if is_unfinished { 0 } else { @widths.oddness(width) }
       weakness = max(free_cut_strength - last.strength, 0)
       cost = oddness + cost_per_strength * (passed_over + weakness) + later
       offer(Choice { piece: :page(to), cost })
@@ -108,9 +105,4 @@ inline fn Lookahead.each_choice(self, from: Size, rest: [Int?], offer: fn(Choice
       cost: doubt_base_cost + @breaks[to].start - first.end + later,
     })
   }
-}
-
-fn width_cost(width: Int, usual_width: Int?) -> Int {
-  usual = usual_width else return 0
-  min((width - usual).abs() / steps_per_cost, most_width_cost)
 }

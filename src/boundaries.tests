@@ -7,7 +7,7 @@ fn seams(inner: [(Size, Size)], length: Size, usual_width: Int? = none) -> Looka
     breaks.push(Break { start: at, end: at, strength, murky_before: 0 })
   }
 
-  Lookahead { breaks, is_open: false, usual_width }
+  Lookahead { breaks, is_open: false, widths: Widths { usual: usual_width, variation: 0 } }
 }
 
 test "a picture by itself is a page, unless it's too narrow or too wide" {
@@ -63,9 +63,9 @@ fn every_cost(lookahead: Lookahead, from: Int) -> List<Int> {
       and breaks[to].murky_before - breaks[from].murky_before <= 8
     is_doubt = breaks[from].strength >= 9 and breaks[to].strength >= 9 and inside.all(s => s < 9)
 
-    var page = 3 * inside.sum() + 3 * max(12 - breaks[to].strength, 0)
-    if lookahead.usual_width is some(usual) and not is_unfinished {
-      page += min((width - usual).abs() / 3, 20)
+    var page = 3 * inside.sum() + 3 * max(8 - breaks[to].strength, 0)
+    if lookahead.widths.usual is some(usual) and not is_unfinished {
+      page += (((width - usual).abs() - 2 * lookahead.widths.variation) / 3).clamp(0, 20)
     }
 
     if is_page {
@@ -93,6 +93,6 @@ test "the least cost is the least of all layouts" (seed: u32, is_open: Bool, usu
   }
 
   lookahead.is_open = is_open
-  lookahead.usual_width = usual.map(width => Int(width))
+  lookahead.widths = Widths { usual: usual.map(width => Int(width)), variation: rng.below(30) }
   for from, cost in lookahead.least_costs() { expect cost == every_cost(lookahead, from).min() }
 }

@@ -3,6 +3,7 @@ import ./boundaries { Lookahead }
 import ./breaks { certain, find_breaks }
 import ./columns { Column, blank_length, has_picture_at, leading_polarity }
 import ./rig { Polarity, overlap_stride, sensor_lead, view_width }
+import ./widths { Widths }
 
 pub type Length = Int where 1 <= it <= sensor_lead
 pub type PageWidth = Int where 1 <= it <= view_width
@@ -13,7 +14,7 @@ pub type Verdict = blank(Length) | page(PageWidth, Polarity) | doubt(Length)
 // since that stopped in the middle of a picture.
 type Behind = clear | doubt | unfinished_doubt
 
-pub type Planner { behind: Behind = :clear, usual_width: Int? = none }
+pub type Planner { behind: Behind = :clear, widths: Widths = Widths {} }
 
 pub fn Planner.new() -> Planner { Planner {} }
 
@@ -38,7 +39,7 @@ pub fn Planner.next(edit self, ahead: [Column]) -> Verdict {
     breaks = find_breaks(picture, polarity)
     last = breaks.size - 1
     is_open = ahead.size == sensor_lead and breaks[last].start + certain > picture.size
-    lookahead = Lookahead { breaks, is_open, usual_width: @usual_width }
+    lookahead = Lookahead { breaks, is_open, widths: @widths }
     match @first_piece(lookahead) {
       :doubt(end) if is_open and end == last => {
         // Stop well short, since a break at the very end of the lookahead wouldn't have been found.
@@ -52,7 +53,7 @@ pub fn Planner.next(edit self, ahead: [Column]) -> Verdict {
       :page(end) if blank == 0 => {
         width = lookahead.breaks[end].start
         @behind = :clear
-        @usual_width = (width + (@usual_width else width)) / 2
+        @widths.learn(width)
         return :page(width, polarity)
       }
       :page(_) => {}  // The blank film before it comes first.

@@ -30,6 +30,12 @@ test "a run of touching pages may be longer than the lookahead" {
     == "150 130 160 140 150 170 150 -"
 }
 
+test "after pages of all widths, two narrow ones that touch aren't taken for one" {
+  varied = "page 190; gap 9; page 100; gap 9; page 180; gap 9; page 110; gap 9; page 190; gap 9;"
+  verdicts = plan("gap {each(10..40)}; {varied} page 90; page 90; gap 9")
+  expect verdicts.ends_with("190 - 90 90 -") or verdicts.ends_with("190 - ? -")
+}
+
 test "a splice or a gutter doesn't split a page" {
   mark = each("splice 30 70", "gutter 7 80")
   expect plan("page 170; gap 10; {mark}; page 170; gap 10") == "170 - 170 -"
