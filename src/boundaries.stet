@@ -42,7 +42,7 @@ pub fn Lookahead.first_piece(self) -> Piece {
 
   var is_clear = true, farthest = end
   for rival in choices {
-    if rival.cost >= best.cost + safe_lead { continue }
+    if rival.cost >= best.cost + safe_lead and not @may_be_split(end, rival.piece) { continue }
     match rival.piece {
       :page(other) if (@breaks[other].start - @breaks[end].start).abs() <= same_boundary_steps => {}
       :page(other) | :doubt(other) => {
@@ -53,6 +53,14 @@ pub fn Lookahead.first_piece(self) -> Piece {
   }
 
   if is_clear { best.piece } else { :doubt(@firm_break_from(farthest)) }
+}
+
+// Whether a page that ends at this break could be just a part of the rival's page. Cutting a page
+// in two at a gutter loses text, so a weak break isn't enough, unless the wider page would be very
+// odd.
+fn Lookahead.may_be_split(self, end: Size, rival: Piece) -> Bool {
+  :page(other) = rival else return false
+  other > end and @breaks[end].strength < firm and not @widths.is_very_odd(@breaks[other].start)
 }
 
 // Returns the first firm break at or after this one. The last break is always firm.

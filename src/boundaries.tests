@@ -34,6 +34,11 @@ test "a boundary that could be in either of two places is doubtful, unless width
   expect seams([(90, 6)], 180, usual_width: 180).first_piece() == :page(2)
 }
 
+test "what could be one wide page isn't split at a weak break, on a hint from the widths" {
+  expect seams([(86, 7)], 172, usual_width: 120).first_piece() == :doubt(2)
+  expect seams([(86, firm)], 172, usual_width: 120).first_piece() == :page(1)
+}
+
 test "only a firm break can part a page from a doubtful piece" {
   expect seams([(120, firm)], 400).first_piece() == :page(1)
   expect seams([(120, firm - 1)], 400).first_piece() == :doubt(2)

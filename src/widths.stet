@@ -19,3 +19,5 @@ pub fn Widths.oddness(self, width: Int) -> Int {
   usual = @usual else return 0
   (((width - usual).abs() - 2 * @variation) / steps_per_cost).clamp(0, most_cost)
 }
+
+pub fn Widths.is_very_odd(self, width: Int) -> Bool { @oddness(width) == most_cost }
