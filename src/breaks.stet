@@ -5,7 +5,7 @@ import ./rig { Polarity }
 
 // A seam is the unprinted band that the margins of two touching pages make. A narrower one is just
 // the gutter between two columns of print, and a wider one doesn't say where the boundary is.
-const narrowest_seam = 3
+const narrowest_seam = 4
 const widest_seam = 20
 
 const narrowest_margin = 3
@@ -78,7 +78,22 @@ fn seam_strength(columns: [Column], start: Size, end: Size) -> Size {
     and end < columns.size
     and columns[start - 1].look is :print
     and columns[end].look is :print
-  if is_between_print and end - start <= widest_seam { paper_count(columns[start..end]) } else { 0 }
+  if not is_between_print or not (narrowest_seam <= end - start <= widest_seam) { return 0 }
+
+  // Evenly inked print looks like paper too, but it doesn't stand out from the print beside it.
+  before = mean_contrast(columns[..start].last_items(widest_margin))
+  after = mean_contrast(columns[end..].first_items(widest_margin))
+  band = columns[start..end]
+  distinct = band.count(column => stands_out(column, before) and stands_out(column, after))
+  if distinct >= narrowest_seam { paper_count(band) } else { 0 }
+}
+
+fn stands_out(column: Column, contrast: Int) -> Bool {
+  (Int(column.contrast).abs() - contrast).abs() > contrast / 8
+}
+
+fn mean_contrast(columns: [Column]) -> Int {
+  columns.sum(column => Int(column.contrast).abs()) / columns.size
 }
 
 fn paper_count(columns: [Column]) -> Size { columns.count(column => column.look is :paper) }

@@ -25,6 +25,13 @@ test "a thin gutter, a wide unprinted band and a band of fog aren't seams" {
   expect inner_breaks(sketch("###__###{"_".repeat(21)}###~~~~~~~~###")).is_empty()
 }
 
+test "evenly inked print isn't a seam" {
+  // These are places where the simulator happens to ink a column evenly.
+  for (start, width) in [(403_456, 181), (831_741, 167)] {
+    expect inner_breaks(columns_of("positive; gap {start}; page {width}")[start..]).is_empty()
+  }
+}
+
 test "the last break is the blank film at the end, if there's any" {
   expect find_breaks(sketch("#~~#"), :positive).last()
     == Break { start: 4, end: 4, strength: certain, murky_before: 2 }
