@@ -1,4 +1,5 @@
-import ./films { reel_of }
+import ./catalog { Frame }
+import ./films { invented, reel_of }
 import ./simulator { Picture, Simulator }
 
 // Scans a reel, and checks that the catalog agrees with what the machine did.
@@ -57,4 +58,121 @@ test "nothing moves if the glass won't open at the start"
   rig.Machine.move_glass.answer_next(:closed)
   expect scan_reel().fault == :glass_not_open
   expect rig.Machine.wind never called
+}
+
+// The remaining tests compare a scan with the description, which the finder never sees.
+
+data Page { start: Int, end: Int, polarity: Polarity }
+
+fn pages_in(description: Str) -> List<Page> {
+  var pages = List<Page>(), polarity = Polarity.negative
+  for feature in reel_of(description).features {
+    if feature.mark is :stock(stock) { polarity = stock.polarity }
+    if feature.mark is :page {
+      pages.push(Page { start: feature.start, end: feature.end, polarity })
+    }
+  }
+
+  pages
+}
+
+fn Page.is_whole_in(self, frames: [Frame]) -> Bool {
+  frames.any(frame => frame.position - 128 <= @start and @end <= frame.position + 128)
+}
+
+// Whether the page has a frame to itself, with each edge right to within `error` steps.
+fn Page.is_found_in(self, frames: [Frame], error: Int) -> Bool {
+  frames.any(
+    frame => frame.kind is :page
+      and frame.polarity == @polarity
+      and (frame.start - @start).abs() <= error
+      and (frame.end - @end).abs() <= error
+  )
+}
+
+fn Page.is_flagged_in(self, frames: [Frame]) -> Bool {
+  frames.any(frame => frame.kind is :doubtful and frame.start <= (@start + @end) / 2 < frame.end)
+}
+
+type PageWidth = Int where 80 <= it <= 192
+
+test "undamaged pages with gaps between them are all found" (
+  layout: List<(PageWidth, u8)>,
+  polarity: Polarity,
+) {
+  description =
+    "{polarity.name};" + layout.map(((width, gap)) => "page {width}; gap {Int(gap) + 8};").join("")
+  frames = scan(description).catalog.frames
+  expect frames.size == layout.size
+  expect pages_in(description).all(page => page.is_found_in(frames, 1))
+}
+
+test "undamaged pages are whole in a picture, even if they touch" (layout: List<(PageWidth, u8?)>) {
+  description = layout
+    .map(((width, gap)) => if gap is some(steps) and steps > 0 {
+      "page {width}; gap {steps};"
+    } else {
+      "page {width};"
+    })
+    .join("")
+  outcome = scan(description)
+  expect pages_in(description).all(page => page.is_whole_in(outcome.catalog.frames))
+  expect outcome.steps_reversed == 0
+}
+
+test "on a damaged reel, no page is passed over, and only splices cause reversing" (seed: u32) {
+  description = invented(40, seed)
+  outcome = scan(description)
+  frames = outcome.catalog.frames
+  expect outcome.fault is none
+  expect outcome.steps_reversed <= 6 * description.count("splice")
+  for page in pages_in(description) {
+    expect frames.any(frame => frame.start <= (page.start + page.end) / 2 < frame.end)
+    if page.is_flagged_in(frames) and page.end - page.start <= 192 {
+      expect page.is_whole_in(frames)
+    }
+  }
+}
+
+// About 5% of an invented reel's pages are fogged, overlapped or too wide, and so should be
+// flagged.
+test "on ten damaged reels, nearly every page is found or flagged, and none is cut" {
+  var found = 0, flagged = 0, reversed = 0
+  for seed in 1..=10 {
+    description = invented(500, u32(seed))
+    outcome = scan(description)
+    frames = outcome.catalog.frames
+    reversed += outcome.steps_reversed
+    for page in pages_in(description) {
+      found += Int(page.is_found_in(frames, 8))
+      flagged += Int(page.is_flagged_in(frames))
+      expect page.end - page.start > 192 or page.is_whole_in(frames)
+    }
+  }
+
+  expect found >= 4650 and found + flagged >= 4975
+  expect reversed <= 50
+}
+
+test "film that's too thin or noisy to judge is covered, and not skipped" {
+  stock = each("positive 70 30 2", "negative 220 40 14", "negative 220 40 60")
+  description = "{stock}; {"page 150; gap 12; page 110; page 170; gap 90;".repeat(20)}"
+  frames = scan(description).catalog.frames
+  expect pages_in(description).all(page => page.is_whole_in(frames))
+}
+
+// Marks of any size, in any order, make reels that `invent` never would.
+table Line | word: Str {
+  page     | "page"
+  gap      | "gap"
+  splice   | "splice"
+  fog      | "fog"
+  gutter   | "gutter"
+}
+
+test "any reel is scanned to its end" (lines: List<(Line, u8)>, noise: u8) {
+  description =
+    "positive 230 20 {noise};" + lines.map(((line, n)) => "{line.word} {Int(n) + 1};").join("")
+  outcome = scan(description)
+  expect outcome.fault is none and outcome.catalog.done == reel_of(description).length
 }
