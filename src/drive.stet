@@ -21,6 +21,12 @@ pub type Drive {
 
 pub fn Drive.new() -> Drive { Drive {} }
 
+// Whether `now` is where the encoder last said that the film is, or else `before` if it hasn't
+// moved.
+pub spec fn follows_encoder(before: Int, now: Int) -> Bool {
+  if Machine.wind called { last Machine.wind(_) returned at and at == now } else { now == before }
+}
+
 pub fn open_glass() {
   if Machine.move_glass(:open) is not :open { fail Fault.glass_not_open }
 }
@@ -28,6 +34,8 @@ pub fn open_glass() {
 // Winds forward until the camera is at this position or beyond it.
 pub fn Drive.reach(edit self, target: Int) {
   for _ in 0..most_moves {
+    invariant follows_encoder(old @position, @position)
+
     if @position >= target { return }
     @wind_to(target)
   }
@@ -40,6 +48,8 @@ pub fn Drive.stop_at(edit self, target: Int) {
 
   @reach(target - approach)
   for _ in 0..most_moves {
+    invariant follows_encoder(old @position, @position)
+
     if @position == target { return }
     @wind_to(target)
   }

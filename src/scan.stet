@@ -1,10 +1,10 @@
 // Runs a reel through the machine, and captures what's on it.
-import ./catalog { Catalog, Kind }
+import ./catalog { Catalog, Frame, Kind }
 import ./columns { polarity_of }
-import ./drive { Drive, Fault, open_glass }
+import ./drive { Drive, Fault, follows_encoder, open_glass }
 import ./exposure { lamp_for }
 import ./planner { Planner }
-import ./rig { Polarity, overlap_stride, sensor_lead, view_width }
+import ./rig { Machine, Polarity, overlap_stride, sensor_lead, view_width }
 import ./track { Track }
 
 // After a fault, the catalog has the frames that were captured before it.
@@ -12,7 +12,19 @@ pub data Outcome { catalog: Catalog, steps_reversed: Int, fault: Fault? }
 
 type Run { drive: Drive, track: Track, planner: Planner, catalog: Catalog }
 
+// These claims hold whatever the machine answers, and so on any reel and after any slip or fault.
 pub fn scan_reel() -> Outcome {
+  // The film never moves unless the glass has said that it's open.
+  claim before Machine.wind(_) { last Machine.move_glass(_) returned :open }
+
+  // A picture is taken with the glass closed, and labeled with the encoder's latest position.
+  claim before Machine.capture(_, _) { last Machine.move_glass(_) returned :closed }
+  claim before Machine.capture(_, position) { last Machine.wind(_) returned at and at == position }
+
+  // The list has exactly the pictures that were taken. So, by the catalog's own claims, their
+  // positions strictly increase, and no number is used twice.
+  claim lists_every_capture([], result.catalog.frames)
+
   var run = Run {
     drive: Drive.new(),
     track: Track.new(),
@@ -25,9 +37,19 @@ pub fn scan_reel() -> Outcome {
   Outcome { steps_reversed: run.drive.steps_reversed, catalog: take run.catalog, fault }
 }
 
+// Whether `now` is `before`, and then a frame for each picture that was taken, with its label.
+spec fn lists_every_capture(before: [Frame], now: [Frame]) -> Bool {
+  now.map(frame => (frame.number, frame.position))
+    == before.map(frame => (frame.number, frame.position))
+      + Machine.capture.calls.map(call => (call.args.number, call.args.position))
+}
+
 fn Run.capture_all(edit self) {
   open_glass()
   loop {
+    invariant follows_encoder(old @drive.position, @drive.position)
+    invariant lists_every_capture(old @catalog.frames, @catalog.frames)
+
     // No frame that's still to come is centered before `done`. So the camera can wait there, which
     // gives the longest lookahead that needs no reversing.
     done = @catalog.done
@@ -55,6 +77,9 @@ fn Run.capture_page(edit self, width: planner.PageWidth, polarity: Polarity) {
 fn Run.cover(edit self, length: planner.Length) {
   var left: Int = length
   while left > 0 {
+    invariant follows_encoder(old @drive.position, @drive.position)
+    invariant lists_every_capture(old @catalog.frames, @catalog.frames)
+
     width = left / left.ceil_div(overlap_stride)
     position = @catalog.next_position(width)
     @drive.stop_at(position)

@@ -5,7 +5,7 @@ import ./simulator { Picture, Simulator }
 // Scans a reel, and checks that the catalog agrees with what the machine did.
 fn scan(description: Str) -> Outcome {
   var machine = Simulator.new(reel_of(description))
-  outcome = with rig.Machine = edit machine { scan_reel() }
+  outcome = with Machine = edit machine { scan_reel() }
   expect outcome.steps_reversed == machine.steps_reversed
   expect machine.pictures == outcome.catalog.frames.map(frame => Picture {
     number: frame.number,
@@ -54,10 +54,10 @@ test "a fault stops the scan, and keeps the frames so far" {
 }
 
 test "nothing moves if the glass won't open at the start"
-    with rig.Machine = Simulator.new(reel_of("page 100")) {
-  rig.Machine.move_glass.answer_next(:closed)
+    with Machine = Simulator.new(reel_of("page 100")) {
+  Machine.move_glass.answer_next(:closed)
   expect scan_reel().fault == :glass_not_open
-  expect rig.Machine.wind never called
+  expect Machine.wind never called
 }
 
 // The remaining tests compare a scan with the description, which the finder never sees.
