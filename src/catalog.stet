@@ -56,6 +56,13 @@ pub fn Catalog.next_position(self, width: Size) -> Int { @done + width / 2 }
 pub fn Catalog.add(edit self, kind: Kind, width: Size, polarity: Polarity, lamp: Lamp) {
   proved require fits(kind, width)
 
+  // The frame takes up where the film was left, so none is skipped.
+  claim @done == old @done + width
+  claim @frames.last() is some(frame)
+    and frame.kind == kind
+    and frame.start == old @done
+    and frame.end == @done
+
   @frames.push(Frame {
     number: @next_number(),
     position: @next_position(width),

@@ -78,6 +78,9 @@ pub fn blank_length(columns: [Column]) -> Size {
   claim result <= columns.size
   claim every at in 0..result { not has_picture_at(columns, at) }
 
+  // It never takes in the start of a picture that goes on beyond the columns.
+  claim result == 0 or columns[result - 1].look is :empty
+
   var at: Size = 0
   while at < columns.size and (columns[at].look is :empty or is_speck(columns[at..])) { at += 1 }
   at

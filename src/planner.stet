@@ -28,6 +28,8 @@ pub fn Planner.next(edit self, ahead: [Column]) -> Verdict {
     every at in 0..length { not has_picture_at(ahead, at) }
   }
 
+  claim if result is :blank(length) { length <= ahead.size and ahead[length - 1].look is :empty }
+
   blank = blank_length(ahead)
 
   // Film that looks blank between two doubtful pieces may be a part of a page that's too faint to

@@ -25,6 +25,17 @@ pub fn scan_reel() -> Outcome {
   // positions strictly increase, and no number is used twice.
   claim lists_every_capture([], result.catalog.frames)
 
+  // Film is passed over only if it was judged blank, and a capture is flagged unless it was judged
+  // to be that whole page.
+  claim before Catalog.pass_over(_, length) {
+    last Planner.next(_, _) returned verdict and verdict is :blank(blank) and blank == length
+  }
+
+  claim before Catalog.add(_, kind, width, _, _) {
+    kind is :doubtful
+      or (last Planner.next(_, _) returned verdict and verdict is :page(page, _) and page == width)
+  }
+
   var run = Run {
     drive: Drive.new(),
     track: Track.new(),
