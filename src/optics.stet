@@ -1,6 +1,5 @@
 // Works out what the sensors see as a simulated reel passes them. It makes the film up as it goes,
 // so a long reel takes no more memory than its description.
-import arrays
 import ./reel { Feature, Stock }
 import ./rig { Reading, sensor_count }
 
@@ -124,16 +123,16 @@ inline fn ink_row(page: Feature, position: Int) -> Row {
 
   column = random_row(position - offset % column_width, :column)
   grain = random_row(position, :grain)
-  for k in 0..sensor_count { ink[k] = 30 + column[k] * 7 / 16 + grain[k] / 4 }
+  for k in 0..sensor_count { ink[k] = 30 + u16(column[k]) * 7 / 16 + u16(grain[k]) / 4 }
   ink
 }
 
 type Purpose = noise | margins | column | grain
 
 // Returns numbers from 0 to 255 that look random, but depend only on the arguments (SplitMix64).
-inline fn random_row(position: Int, purpose: Purpose) -> Row {
+inline fn random_row(position: Int, purpose: Purpose) -> [u8; sensor_count] {
   var bits = ((u64(position) << 2) + u64(Int(purpose)) + 1) *% 0x9e37_79b9_7f4a_7c15
   bits = (bits ^ (bits >> 30)) *% 0xbf58_476d_1ce4_e5b9
   bits = (bits ^ (bits >> 27)) *% 0x94d0_49bb_1331_11eb
-  arrays.map((bits ^ (bits >> 31)).le_bytes(), byte => u16(byte))
+  (bits ^ (bits >> 31)).le_bytes()
 }
