@@ -1,5 +1,5 @@
 import ./catalog { Frame }
-import ./films { invented, reel_of }
+import ./films { invented, readings_of, reel_of }
 import ./simulator { Picture, Simulator }
 
 // Scans a reel, and checks that the catalog agrees with what the machine did.
@@ -43,6 +43,18 @@ test "overlapping pages are covered and flagged" {
   expect positions(outcome) == [40, 103, 166, 229, 330]
   expect outcome.catalog.doubtful_stretches()
     == [catalog.Stretch { start: 9, end: 261, first: 1, last: 4 }]
+}
+
+test "in doubt, the lamp is set for the whole picture and not just the slice" {
+  description = "positive 100 20; page 300; positive 250 20; page 300; positive 120 20; page 300"
+  readings = readings_of(description)
+  frames = scan(description).catalog.frames
+  expect frames.size > 10
+  for frame in frames {
+    view = readings[max(frame.position - 128, 0)..min(frame.position + 128, readings.size)]
+    peak = view.filter_map(reading => reading.max()).max() else panic("a view isn't empty")
+    expect frame.kind is :doubtful and frame.lamp == 24_000 / Int(peak)
+  }
 }
 
 test "a fault stops the scan, and keeps the frames so far" {
