@@ -4,6 +4,7 @@
 - SPEC.md doesn't say where the simulated film comes from. Here it's a text file that describes a reel, and the finder sees that reel only through the sensors.
 - SPEC.md gives no sizes. Here a motor step is 0.2 mm, the camera sees 256 steps, and a page is 80 to 192 steps wide. Anything narrower or wider is still captured, as a doubtful stretch.
 - Does a very short doubtful stretch need more than one capture? Here one of up to 64 steps gets a single flagged capture, which already shows at least 96 steps on either side of it.
+- How much doubt is worth how much risk? The sensors can't tell a wide gutter from the seam between two touching pages. So if a gutter is the only break in a run whose real boundary is hidden, the run is cut there with no flag. Flagging every faint seam would stop that, but would also flag most pages that touch.
 
 ## Rules that must always hold
 1. Frame positions strictly increase.
@@ -13,3 +14,14 @@
 5. A picture is taken only with the film flat under the glass, and stopped at the position that's listed.
 6. No page is passed over: film goes uncaptured only where the sensors saw nothing on it.
 7. The film reverses only to take back an overrun of the motor.
+
+## Other rules
+- The polarity is decided for each frame, since a splice may join negative film to positive.
+- A picture has to differ from the film's rims by 8 levels to be seen. Anything fainter is blank film, and so is a speck of 1 or 2 steps. A page with more than 8 steps that differ by less than 24 levels is doubtful.
+- A measured width may be 6 steps outside 80 to 192 and still be a page, to allow for blur.
+- Two touching pages that could also be one wide page are doubtful, unless the seam is strong or the recent pages make the wide one very unlikely.
+- Overlapping pages that together are no wider than a page, and show no seam, are listed as one page.
+- Doubtful pieces with less than 64 steps of blank film between them are one stretch.
+- The lamp brings the brightest reading to 240 of 255, and goes up to 800%. It's metered on the page, or in doubt on the whole picture.
+- The film is jammed if 16 moves don't get it to where it should be. A stuck glass isn't tried again.
+- The camera is simulated, so no image files are written.
