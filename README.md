@@ -66,7 +66,7 @@ These hold for any reel, and whatever the motor and the glass answer.
 - **Reversing.** There's none without splices, and at most 6 steps for each splice.
 - That a scan reaches the end of the reel, the printing of the list, and the simulator. The simulator also checks at run time that the glass, the lamp and the labels are used properly.
 
-On a million invented pages, 93.8% were found to within 12 steps, and 5.9% were flagged, mostly for fog, overlaps or width. The other 0.24% got wrong edges with no flag, mostly where two overlapping pages fit in one picture. Of ordinary pages, 24 weren't whole in any picture. Nearly all of those had a false boundary next to a hidden one, such as a wide gutter beside an overlap.
+On a million invented pages, 93.7% were found to within 12 steps, and 6.0% were flagged, mostly for fog, overlaps or width. The other 0.24% got wrong edges with no flag, mostly where two overlapping pages fit in one picture. About 30 pages of ordinary width weren't whole in any picture. Nearly all of those had a false boundary next to a hidden one, such as a wide gutter beside an overlap.
 
 That scan took about 4 seconds and 140 MB. A real reel has about a thousand pages.
 

@@ -8,7 +8,7 @@ import ./rig { Polarity }
 const narrowest_seam = 4
 const widest_seam = 20
 
-const narrowest_margin = 3
+const narrowest_margin = 2
 const widest_margin = 6
 
 // A firm break is believed by itself, while a weaker one needs a page on both sides. No page
@@ -65,11 +65,11 @@ fn run_length(columns: [Column], belongs: fn(Look) -> Bool) -> Size {
 }
 
 // Margins count for more than width, since they're what tells a narrow gap from a splice's joint.
-// Where print runs right up to a narrow band, that's no sign of a boundary at all.
+// Where print runs right up to either side of a narrow band, that's no sign of a boundary at all.
 fn gap_strength(columns: [Column], start: Size, end: Size) -> Size {
   before = paper_count(columns[..start].last_items(widest_margin))
   after = paper_count(columns[end..].first_items(widest_margin))
-  if end - start < firm and max(before, after) < narrowest_margin { return 0 }
+  if end - start < firm and min(before, after) < narrowest_margin { return 0 }
   end - start + 2 * (before + after)
 }
 

@@ -9,7 +9,7 @@ fn inner_breaks(columns: [Column]) -> List<(Int, Int, Int)> {
 test "a gap is stronger with margins beside it" {
   expect inner_breaks(sketch("######....######")).is_empty()
   expect inner_breaks(sketch("######.........######")) == [(6, 15, 9)]
-  expect inner_breaks(sketch("######....___###")) == [(6, 10, 10)]
+  expect inner_breaks(sketch("#####_....___###")).is_empty()  // a joint beside a thin gutter
   expect inner_breaks(sketch("###___....___###")) == [(6, 10, 16)]
 }
 

@@ -146,6 +146,14 @@ test "on a damaged reel, no page is passed over, and only splices cause reversin
   }
 }
 
+test "a joint beside a thin gutter doesn't cut a page" {
+  description = invented(40, 14_557_617)
+  frames = scan(description).catalog.frames
+  page =
+    pages_in(description).first_where(each => each.start == 2620) else panic("it has that page")
+  expect page.is_found_in(frames, 3)
+}
+
 // About 5% of an invented reel's pages are fogged, overlapped or too wide, and so should be
 // flagged.
 test "on ten damaged reels, nearly every page is found or flagged, and none is cut" {
