@@ -138,8 +138,15 @@ test "on a damaged reel, no page is passed over, and only splices cause reversin
   frames = outcome.catalog.frames
   expect outcome.fault is none
   expect outcome.steps_reversed <= 6 * description.count("splice")
+  joints =
+    reel_of(description).features.filter(each => each.mark is :splice).map(each => each.middle())
   for page in pages_in(description) {
-    expect frames.any(frame => frame.start <= (page.start + page.end) / 2 < frame.end)
+    // The sensors see nothing through a joint, so if one hides the page's middle, look just past
+    // it.
+    middle = (page.start + page.end) / 2
+    spot = joints.first_where(joint => joint - 3 <= middle < joint + 3).map(joint => joint + 3)
+      else middle
+    expect frames.any(frame => frame.start <= spot < frame.end)
     if page.is_flagged_in(frames) and page.end - page.start <= 192 {
       expect page.is_whole_in(frames)
     }
