@@ -84,12 +84,16 @@ fn seam_strength(columns: [Column], start: Size, end: Size) -> Size {
   before = mean_contrast(columns[..start].last_items(widest_margin))
   after = mean_contrast(columns[end..].first_items(widest_margin))
   band = columns[start..end]
-  distinct = band.count(column => stands_out(column, before) and stands_out(column, after))
-  if distinct >= narrowest_seam { paper_count(band) } else { 0 }
+
+  // What lies between the margins needn't stand out: a hairline gap blurs to the level of print.
+  first = band.find_where(column => stands_out(column, before, after)) else return 0
+  last = band.find_last_where(column => stands_out(column, before, after)) else return 0
+  if last + 1 - first >= narrowest_seam { paper_count(band) } else { 0 }
 }
 
-fn stands_out(column: Column, contrast: Int) -> Bool {
-  (Int(column.contrast).abs() - contrast).abs() > contrast / 8
+fn stands_out(column: Column, before: Int, after: Int) -> Bool {
+  strength = Int(column.contrast).abs()
+  (strength - before).abs() > before / 8 and (strength - after).abs() > after / 8
 }
 
 fn mean_contrast(columns: [Column]) -> Int {

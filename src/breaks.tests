@@ -21,6 +21,12 @@ test "a seam is cut in its middle" {
   expect inner_breaks(sketch("####________####")) == [(8, 8, 8)]
 }
 
+test "a seam is found even if a hairline gap in it reads like the print" {
+  var columns = sketch("######______######")
+  for at in 7..10 { columns[at].contrast = 100 }
+  expect inner_breaks(columns) == [(9, 9, 6)]
+}
+
 test "a thin gutter, a wide unprinted band and a band of fog aren't seams" {
   expect inner_breaks(sketch("###__###{"_".repeat(21)}###~~~~~~~~###")).is_empty()
 }

@@ -132,6 +132,13 @@ test "undamaged pages are whole in a picture, even if they touch" (layout: List<
   expect outcome.steps_reversed == 0
 }
 
+test "two narrow pages with a hairline gap between them aren't listed as one" {
+  description = "gap {each(30..60)}; page 88; gap 1; page 84; gap 50"
+  frames = scan(description).catalog.frames
+  expect pages_in(description)
+    .all(page => page.is_found_in(frames, 3) or page.is_flagged_in(frames))
+}
+
 test "on a damaged reel, no page is passed over, and only splices cause reversing" (seed: u32) {
   description = invented(40, seed)
   outcome = scan(description)
