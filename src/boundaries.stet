@@ -42,7 +42,10 @@ pub fn Lookahead.first_piece(self) -> Piece {
 
   var is_clear = true, farthest = end
   for rival in choices {
-    if rival.cost >= best.cost + safe_lead and not @may_be_split(end, rival.piece) { continue }
+    is_plausible = rival.cost < best.cost + safe_lead
+      or @may_be_split(end, rival.piece)
+      or @may_be_joined(end, rival.piece)
+    if not is_plausible { continue }
     match rival.piece {
       :page(other) if (@breaks[other].start - @breaks[end].start).abs() <= same_boundary_steps => {}
       :page(other) | :doubt(other) => {
@@ -61,6 +64,13 @@ pub fn Lookahead.first_piece(self) -> Piece {
 fn Lookahead.may_be_split(self, end: Size, rival: Piece) -> Bool {
   :page(other) = rival else return false
   other > end and @breaks[end].strength < firm and not @widths.is_very_odd(@breaks[other].start)
+}
+
+// Whether a page that ends at this break could be the rival's page and a second one. The recent
+// widths can't rule that out, since narrow pages may come at any time.
+fn Lookahead.may_be_joined(self, end: Size, rival: Piece) -> Bool {
+  :page(other) = rival else return false
+  @breaks[end].start - @breaks[other].end >= narrowest_page - width_error
 }
 
 // Returns the first firm break at or after this one. The last break is always firm.

@@ -31,7 +31,12 @@ test "a boundary that could be in either of two places is doubtful, unless width
   expect seams([(100, 6), (150, 6)], 250).first_piece() == :doubt(3)
   expect seams([(90, 6)], 180).first_piece() == :doubt(2)
   expect seams([(90, 6)], 180, usual_width: 90).first_piece() == :page(1)
-  expect seams([(90, 6)], 180, usual_width: 180).first_piece() == :page(2)
+}
+
+test "what could be two narrow pages isn't joined, on a hint from the widths" {
+  expect seams([(90, 6)], 180, usual_width: 180).first_piece() == :doubt(2)
+  expect seams([(each(74, 106), 6)], 180, usual_width: 180).first_piece() == :doubt(2)
+  expect seams([(each(73, 107), 6)], 180, usual_width: 180).first_piece() == :page(2)
 }
 
 test "what could be one wide page isn't split at a weak break, on a hint from the widths" {

@@ -37,8 +37,13 @@ test "after pages of all widths, two narrow ones that touch aren't taken for one
 }
 
 test "a splice or a gutter doesn't split a page" {
-  mark = each("splice 30 70", "gutter 7 80")
+  mark = each("splice 30 70", "gutter 7 60")
   expect plan("page 170; gap 10; {mark}; page 170; gap 10") == "170 - 170 -"
+}
+
+test "a gutter with room for a page on each side reads like a seam, so both are doubtful" {
+  picture = each("gutter 7 80; page 170", "page 83; page 87", "page 83; gap 1; page 86")
+  expect plan("page 170; gap 10; {picture}; gap 10") == "170 - ? -"
 }
 
 test "the polarity may change at a splice" {

@@ -119,17 +119,43 @@ test "undamaged pages with gaps between them are all found" (
   expect pages_in(description).all(page => page.is_found_in(frames, 1))
 }
 
-test "undamaged pages are whole in a picture, even if they touch" (layout: List<(PageWidth, u8?)>) {
-  description = layout
-    .map(((width, gap)) => if gap is some(steps) and steps > 0 {
-      "page {width}; gap {steps};"
-    } else {
-      "page {width};"
-    })
-    .join("")
+fn spaced(width: Int, gap: Int) -> Text {
+  if gap > 0 { "page {width}; gap {gap};" } else { "page {width};" }
+}
+
+// A seam is cut in its middle, and may be 20 steps wide, so an edge there may be 8 steps out.
+fn expect_undamaged_pages_kept(description: Str) {
   outcome = scan(description)
-  expect pages_in(description).all(page => page.is_whole_in(outcome.catalog.frames))
+  frames = outcome.catalog.frames
+  for page in pages_in(description) {
+    expect page.is_whole_in(frames)
+    expect page.is_found_in(frames, 8) or page.is_flagged_in(frames)
+  }
+
   expect outcome.steps_reversed == 0
+}
+
+test "undamaged pages are found or flagged, and whole in a picture, even if they touch" (
+  layout: List<(PageWidth, u8?)>,
+) {
+  expect_undamaged_pages_kept(layout.map(((width, gap)) => spaced(width, gap else 0)).join(""))
+}
+
+// Two of these can be taken for one page.
+type NarrowWidth = Int where 80 <= it <= 99
+type Hairline = Int where 0 <= it <= 4
+
+test "narrow pages that nearly touch are found or flagged, whatever came before them" (
+  usual: PageWidth,
+  pairs: List<(NarrowWidth, Hairline, NarrowWidth, u8)>,
+) {
+  expect_undamaged_pages_kept(
+    pairs
+      .map(((left, hairline, right, gap)) => {
+        spaced(usual, 10).repeat(3) + spaced(left, hairline) + spaced(right, gap)
+      })
+      .join("")
+  )
 }
 
 test "two narrow pages with a hairline gap between them aren't listed as one" {
