@@ -26,20 +26,25 @@ pub inline fn classify(reading: Reading) -> Column {
   claim every level in reading { level <= result.peak }
   claim reading.has(result.peak)
 
-  var total = 0, low = reading[1], high = reading[1]
+  var low = reading[1], high = reading[1]
   for k in 1..sensor_count - 1 {
-    total += reading[k]
     low = min(low, reading[k])
     high = max(high, reading[k])
   }
 
-  (left, right) = (reading[0], reading[sensor_count - 1])
-  contrast = (total - (Int(left) + right) * (sensor_count - 2) / 2) / (sensor_count - 2)
+  contrast = summed_contrast(reading) / (sensor_count - 2)
   Column {
     look: look_of(contrast.abs(), Int(high) - low),
     contrast: i16(contrast),
-    peak: max(high, max(left, right)),
+    peak: max(high, max(reading[0], reading[sensor_count - 1])),
   }
+}
+
+// Adds up how much brighter than the rims each of the picture's sensors is.
+pub inline fn summed_contrast(reading: Reading) -> Int {
+  var total = 0
+  for k in 1..sensor_count - 1 { total += reading[k] }
+  total - (Int(reading[0]) + reading[sensor_count - 1]) * (sensor_count - 2) / 2
 }
 
 inline fn look_of(strength: Int, spread: Int) -> Look {

@@ -2,6 +2,7 @@
 import ./boundaries { Lookahead }
 import ./breaks { certain, find_breaks }
 import ./columns { Column, blank_length, has_picture_at, leading_polarity }
+import ./haze
 import ./rig { Polarity, overlap_stride, sensor_lead, view_width }
 import ./widths { Widths }
 
@@ -30,7 +31,8 @@ pub fn Planner.next(edit self, ahead: [Column]) -> Verdict {
 
   claim if result is :blank(length) { length <= ahead.size and ahead[length - 1].look is :empty }
 
-  blank = blank_length(ahead)
+  // The farthest columns may still turn out to be hazy, so they aren't passed over yet.
+  blank = blank_length(ahead.first_items(sensor_lead - haze.longest_delay))
 
   // Film that looks blank between two doubtful pieces may be a part of a page that's too faint to
   // see, so if it's short, it joins them.

@@ -221,6 +221,49 @@ test "film that's too thin or noisy to judge is covered, and not skipped" {
   expect pages_in(description).all(page => page.is_whole_in(frames))
 }
 
+test "pages under fog on thin film are flagged" {
+  description = "negative 80 40 2; gap 300; page 140; gap 10; fog 300; page 140; gap 10; page 140; gap 10; page 140; gap 300"
+  frames = scan(description).catalog.frames
+  expect pages_in(description).all(page => page.is_flagged_in(frames) and page.is_whole_in(frames))
+}
+
+test "a hazy page is covered from its start, wherever the lookahead ends" {
+  start = 900 + 8 * each(0..80)
+  description = "positive 64 40 2; gap {start}; fog 140; page 140; gap 300"
+  [stretch] = scan(description).catalog.doubtful_stretches() else panic("expected one stretch")
+  expect stretch.start <= start + 12 and stretch.end >= start + 140 - 12
+}
+
+test "blank film isn't taken for a haze, even under fog or tape" {
+  stock = "{each("negative", "positive")} {each(80, 220)} 40 {each(0, 4)}"
+  expect positions(scan("{stock}; fog 3000 500; splice 60 4000; gap 20000")).is_empty()
+}
+
+// Under fog, a picture on the thinnest of these differs from the rims by only 2 or 3 levels.
+type ThinRange = Int where 24 <= it <= 120
+type LightNoise = Int where 0 <= it <= 4
+
+test "on thin film, with or without fog, no page is passed over" (
+  polarity: Polarity,
+  range: ThinRange,
+  noise: LightNoise,
+  layout: List<(u8, (u8, u8)?, PageWidth)>,
+) {
+  var description = "{polarity.name} {40 + range} 40 {noise};"
+  for (gap, fog, width) in layout {
+    description.add("gap {3 * Int(gap) + 8};")
+    if fog is some((length, offset)) { description.add("fog {2 * Int(length) + 1} {offset};") }
+    description.add("page {width};")
+  }
+
+  frames = scan(description).catalog.frames
+  for page in pages_in(description) {
+    middle = (page.start + page.end) / 2
+    expect frames.any(frame => frame.start <= middle < frame.end)
+    expect page.is_whole_in(frames)
+  }
+}
+
 // Marks of any size, in any order, make reels that `invent` never would.
 table Line | word: Str {
   page     | "page"
