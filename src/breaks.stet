@@ -11,6 +11,13 @@ const widest_seam = 20
 const narrowest_margin = 2
 const widest_margin = 6
 
+// Noise seldom averages this much over this many steps.
+const hazy_contrast = 3
+const narrowest_haze = 4
+
+// A picture with more than this is doubtful.
+pub const most_murky_columns = 8
+
 // A firm break is believed by itself, while a weaker one needs a page on both sides. No page
 // reaches across a certain one.
 pub const firm = 9
@@ -35,7 +42,10 @@ pub fn find_breaks(columns: [Column], polarity: Polarity) -> List<Break> {
         end = at + blank_length(columns[at..])
         if end == columns.size { break }
         strength = gap_strength(columns, at, end)
-        if strength > 0 {
+        if is_hazy(columns[at..end]) {
+          // However narrow it is, it may hide a boundary, so it counts as enough to raise doubt.
+          murky += max(end - at, most_murky_columns + 1)
+        } else if strength > 0 {
           breaks.push(Break { start: at, end, strength, murky_before: murky })
         }
 
@@ -73,6 +83,12 @@ fn gap_strength(columns: [Column], start: Size, end: Size) -> Size {
   end - start + 2 * (before + after)
 }
 
+// A narrow band of fog is over before it adds up to a haze, but it mustn't be taken for a gap.
+fn is_hazy(band: [Column]) -> Bool {
+  contrast = band.sum(column => if column.look is :empty { Int(column.contrast) } else { 0 })
+  contrast.abs() >= hazy_contrast * max(band.size, narrowest_haze)
+}
+
 fn seam_strength(columns: [Column], start: Size, end: Size) -> Size {
   is_between_print = 0 < start
     and end < columns.size
@@ -83,21 +99,23 @@ fn seam_strength(columns: [Column], start: Size, end: Size) -> Size {
   // Evenly inked print looks like paper too, but it doesn't stand out from the print beside it.
   before = mean_contrast(columns[..start].last_items(widest_margin))
   after = mean_contrast(columns[end..].first_items(widest_margin))
+  print = max(before, after)
   band = columns[start..end]
 
+  // On thin film it may be half of the band, so only what's nearer the brightest paper counts.
+  brightest = band.max_by(column => strength_of(column)) else return 0
+  least = max((strength_of(brightest) + print) / 2, print + print / 8 + 1)
+
   // What lies between the margins needn't stand out: a hairline gap blurs to the level of print.
-  first = band.find_where(column => stands_out(column, before, after)) else return 0
-  last = band.find_last_where(column => stands_out(column, before, after)) else return 0
+  first = band.find_where(column => strength_of(column) >= least) else return 0
+  last = band.find_last_where(column => strength_of(column) >= least) else return 0
   if last + 1 - first >= narrowest_seam { paper_count(band) } else { 0 }
 }
 
-fn stands_out(column: Column, before: Int, after: Int) -> Bool {
-  strength = Int(column.contrast).abs()
-  (strength - before).abs() > before / 8 and (strength - after).abs() > after / 8
-}
+fn strength_of(column: Column) -> Int { Int(column.contrast).abs() }
 
 fn mean_contrast(columns: [Column]) -> Int {
-  columns.sum(column => Int(column.contrast).abs()) / columns.size
+  columns.sum(column => strength_of(column)) / columns.size
 }
 
 fn paper_count(columns: [Column]) -> Size { columns.count(column => column.look is :paper) }

@@ -38,6 +38,16 @@ test "evenly inked print isn't a seam" {
   }
 }
 
+test "a band that keeps to one side of the rims is fog, and not a gap" {
+  var columns = sketch("###___....___###")
+  for at in 6..10 { columns[at].contrast = 3 }
+  expect inner_breaks(columns).is_empty()
+  expect find_breaks(columns, :positive).last()?.murky_before == 9
+
+  columns[6].contrast = 2
+  expect inner_breaks(columns) == [(6, 10, 16)]
+}
+
 test "the last break is the blank film at the end, if there's any" {
   expect find_breaks(sketch("#~~#"), :positive).last()
     == Break { start: 4, end: 4, strength: certain, murky_before: 2 }

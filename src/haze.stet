@@ -10,6 +10,10 @@ import ./rig { Reading }
 const allowance = 4
 const enough = 270
 
+// A faint picture makes a haze beside it likelier. It counts for little, or the blurred edge of the
+// next page would join a haze across the gap between them.
+const faint_weight = 12
+
 // A haze is found no more than this many steps after it starts.
 pub const longest_delay = 128
 
@@ -24,19 +28,14 @@ pub fn Haze.new() -> Haze { Haze {} }
 
 // Takes the next reading, and returns how many of the latest ones have turned out to be hazy.
 pub inline fn Haze.note(edit self, reading: Reading, look: Look) -> Delay {
-  match look {
-    :paper | :print => {
-      self = Haze {}
-      0
-    }
-
-    // It's seen already, and counting it would smear it over the gap that follows.
-    :faint => max(@brighter.add(0), @darker.add(0))
-    :empty => {
-      contrast = summed_contrast(reading)
-      max(@brighter.add(contrast - allowance), @darker.add(-contrast - allowance))
-    }
+  if look is :paper | :print {
+    self = Haze {}
+    return 0
   }
+
+  var contrast = summed_contrast(reading)
+  if look is :faint { contrast = contrast.sign() * faint_weight }
+  max(@brighter.add(contrast - allowance), @darker.add(-contrast - allowance))
 }
 
 inline fn Evidence.add(edit self, amount: Int) -> Delay {

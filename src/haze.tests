@@ -26,7 +26,8 @@ test "noise that goes both ways isn't a haze" {
   expect reports(List.filled_by(1000, at => if at % 2 == 0 { u8(93) } else { u8(107) })).is_empty()
 }
 
-test "a firm picture ends a haze, and a faint one neither ends it nor adds to it" {
+test "a firm picture ends a haze, and a faint one adds a little to it" {
   expect reports(run(19, 103) + run(1, 200) + run(19, 103)).is_empty()
-  expect reports(run(19, 103) + run(50, 110) + run(1, 103)) == [(69, 70)]
+  expect reports(run(10, 103) + run(17, 120)) == [(26, 27)]
+  expect reports(run(20, 103) + run(5, 100) + run(1, 120)) == [(19, 20)]
 }

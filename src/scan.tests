@@ -239,6 +239,19 @@ test "blank film isn't taken for a haze, even under fog or tape" {
   expect positions(scan("{stock}; fog 3000 500; splice 60 4000; gap 20000")).is_empty()
 }
 
+test "on thin film, neither evenly inked print nor a narrow band of fog cuts a page" {
+  description = each(
+    "negative 94 40 3; gap 19080; page 178; gap 8; page 80",
+    "negative 90 40 2; gap {each(10..30)}; fog 11 88; page 182; gap 26",
+  )
+
+  frames = scan(description).catalog.frames
+  for page in pages_in(description) {
+    expect page.is_whole_in(frames)
+    expect page.is_found_in(frames, 3) or page.is_flagged_in(frames)
+  }
+}
+
 // Under fog, a picture on the thinnest of these differs from the rims by only 2 or 3 levels.
 type ThinRange = Int where 24 <= it <= 120
 type LightNoise = Int where 0 <= it <= 4
@@ -262,6 +275,13 @@ test "on thin film, with or without fog, no page is passed over" (
     expect frames.any(frame => frame.start <= middle < frame.end)
     expect page.is_whole_in(frames)
   }
+}
+
+test "a short haze is seen if it goes on from a faint picture" {
+  fog = each("fog 45", "fog 45 35")
+  description = "positive 64 40 4; gap {each(100..140)}; {fog}; page 80; gap 100"
+  frames = scan(description).catalog.frames
+  expect pages_in(description).all(page => page.is_flagged_in(frames))
 }
 
 // Marks of any size, in any order, make reels that `invent` never would.
