@@ -22,6 +22,7 @@
 - Two touching pages that could also be one wide page are doubtful, unless the seam is strong or the recent pages make the wide one very unlikely. So is a wide page with a wide gutter near its middle, which reads the same.
 - Overlapping pages that together are no wider than a page, and show no seam, are listed as one page.
 - Doubtful pieces with less than 64 steps of blank film between them are one stretch.
+- Where a doubtful stretch touches a page, its slice at that edge is 1 step wide, so that the picture shows 128 steps of the page.
 - The lamp brings the brightest reading to 240 of 255, and goes up to 800%. It's metered on the page, or in doubt on the whole picture.
 - The film is jammed if 16 moves don't get it to where it should be. A stuck glass isn't tried again.
 - The camera is simulated, so no image files are written.

@@ -4,11 +4,8 @@
 // one. It costs more the less likely it is. Only the first piece of the cheapest layout is acted
 // on, and the rest is worked out again when more film has been seen.
 import ./breaks { Break, certain, firm, most_murky_columns }
-import ./rig { narrowest_page, widest_page }
+import ./rig { narrowest_page, widest_page, width_error }
 import ./widths { Widths }
-
-// How far blur and uneven margins can put a measured width from the true one.
-const width_error = 6
 
 // Passing over a break costs its strength, and cutting at it costs what it lacks of
 // `free_cut_strength`. So the two are even at a strength of 4, where gutters and seams look alike.

@@ -25,14 +25,27 @@ pub type Catalog { pub readonly frames: List<Frame> = [], pub readonly done: Int
     every i in 0..j { @frames[i].position < @frames[j].position }
   }
   claim every frame in @frames { is_centered(frame) }
+  claim every i in 1..@frames.size { meet_safely(@frames[i - 1], @frames[i]) }
 
 spec fn is_centered(frame: Frame) -> Bool {
   width = frame.end - frame.start
   fits(frame.kind, width) and frame.position == frame.start + width / 2
 }
 
+// Where doubt touches a page, the boundary may be false. So the slice there is a single step, and
+// its picture shows as much of that page as it can.
+spec fn meet_safely(first: Frame, second: Frame) -> Bool {
+  if first.end == second.start and first.kind != second.kind {
+    if first.kind is :doubtful {
+      first.end - first.start == 1
+    } else {
+      second.end - second.start == 1
+    }
+  }
+}
+
 pub spec fn fits(kind: Kind, width: Int) -> Bool {
-  1 <= width <= if kind is :page { view_width } else { overlap_stride }
+  if kind is :page { 74 <= width <= 198 } else { 1 <= width <= overlap_stride }
 }
 
 // Whether all the film from `start` up to `end` is in the frame's picture.
@@ -53,8 +66,15 @@ pub fn Catalog.next_number(self) -> Int { @frames.size + 1 }
 // Where to stop to capture the next `width` steps.
 pub fn Catalog.next_position(self, width: Size) -> Int { @done + width / 2 }
 
+// Whether a slice of one step has to come before a frame of this kind.
+pub fn Catalog.needs_edge_before(self, kind: Kind) -> Bool {
+  last = @frames.last() else return false
+  last.end == @done and last.kind != kind and (last.kind is :page or last.end - last.start > 1)
+}
+
 pub fn Catalog.add(edit self, kind: Kind, width: Size, polarity: Polarity, lamp: Lamp) {
   proved require fits(kind, width)
+  proved require not @needs_edge_before(kind) or (kind is :doubtful and width == 1)
 
   // The frame takes up where the film was left, so none is skipped.
   claim @done == old @done + width
@@ -123,16 +143,35 @@ pub proof fn a_page_is_whole_in_its_picture(catalog: Catalog) {
 }
 
 // The harm that doubt mustn't do: wherever a page really lies, the linguist gets it in one piece.
+// It may stick out of the stretch by up to 96 steps, as any page whose middle is in it does.
 pub proof fn no_page_in_doubt_is_cut(catalog: Catalog, stretch: Stretch, start: Int, width: Int) {
   require is_covered(stretch, catalog.frames)
-  require 1 <= width <= widest_page, stretch.start <= start + width / 2 < stretch.end
+  require 1 <= width <= widest_page, stretch.start - 96 <= start, start + width <= stretch.end + 96
   claim any frame in catalog.frames {
     frame.kind is :doubtful and shows(frame, start, start + width)
   }
 
-  slice =
-    catalog.frames[slice_at(catalog.frames, stretch.first - 1, stretch.last, start + width / 2)]
+  nearest = max(stretch.start, min(start + width / 2, stretch.end - 1))
+  slice = catalog.frames[slice_at(catalog.frames, stretch.first - 1, stretch.last, nearest)]
   prove slice.kind is :doubtful and shows(slice, start, start + width)
+}
+
+// A page may stick out further, if a false boundary has cut a piece off it that's listed as a page.
+// `start` and `end` are its real edges, and the listed piece has the outer one to within a step.
+pub proof fn no_page_running_into_doubt_is_cut(catalog: Catalog, at: Int, start: Int, end: Int) {
+  require 1 <= at < catalog.frames.size, end - start <= widest_page
+
+  spec first = catalog.frames[at - 1]
+  spec second = catalog.frames[at]
+  claim if first.end == second.start and first.kind != second.kind {
+    has_outer_edge = if first.kind is :page {
+      (start - first.start).abs() <= 1
+    } else {
+      (end - second.end).abs() <= 1
+    }
+
+    if has_outer_edge { shows(first, start, end) or shows(second, start, end) }
+  }
 }
 
 // Returns the index of the frame that stands for this position, among some that leave no film out.

@@ -11,14 +11,14 @@ test "frames are numbered in order, and centered on their film" {
 test "a page or blank film ends a doubtful stretch" {
   var catalog = Catalog.new()
   catalog.add(:doubtful, 60, :positive, 100)
-  catalog.add(:doubtful, 40, :positive, 100)
-  catalog.add(:page, 100, :positive, 100)
-  catalog.add(:doubtful, 10, :positive, 100)
-  catalog.pass_over(90)
+  catalog.add(:doubtful, 1, :positive, 100)
+  catalog.add(:page, 139, :positive, 100)
+  catalog.add(:doubtful, 1, :positive, 100)
+  catalog.pass_over(99)
   catalog.add(:doubtful, 20, :positive, 100)
   expect catalog.doubtful_stretches() == [
-    Stretch { start: 0, end: 100, first: 1, last: 2 },
-    Stretch { start: 200, end: 210, first: 4, last: 4 },
+    Stretch { start: 0, end: 61, first: 1, last: 2 },
+    Stretch { start: 200, end: 201, first: 4, last: 4 },
     Stretch { start: 300, end: 320, first: 5, last: 5 },
   ]
 }

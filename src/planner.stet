@@ -3,11 +3,10 @@ import ./boundaries { Lookahead }
 import ./breaks { certain, find_breaks }
 import ./columns { Column, blank_length, has_picture_at, leading_polarity }
 import ./haze
-import ./rig { Polarity, overlap_stride, sensor_lead, view_width }
+import ./rig { PageWidth, Polarity, overlap_stride, sensor_lead }
 import ./widths { Widths }
 
 pub type Length = Int where 1 <= it <= sensor_lead
-pub type PageWidth = Int where 1 <= it <= view_width
 
 pub type Verdict = blank(Length) | page(PageWidth, Polarity) | doubt(Length)
 

@@ -15,6 +15,11 @@ pub type Polarity = positive | negative
 pub const narrowest_page = 80
 pub const widest_page = 192
 
+// How far blur and uneven margins can put a measured width from the true one.
+pub const width_error = 6
+
+pub type PageWidth = Int where narrowest_page - width_error <= it <= widest_page + width_error
+
 // The sensors are this far ahead of the middle of the camera's view, so this is the lookahead.
 pub const sensor_lead = 640
 

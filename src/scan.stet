@@ -72,13 +72,16 @@ fn Run.capture_all(edit self) {
 
     match @planner.next(ahead) {
       :blank(length) => @catalog.pass_over(length)
+      :page(_, _) if @catalog.needs_edge_before(:page) => @cover(1)  // The rest is judged again.
       :page(width, polarity) => @capture_page(width, polarity)
       :doubt(length) => @cover(length)
     }
   }
 }
 
-fn Run.capture_page(edit self, width: planner.PageWidth, polarity: Polarity) {
+fn Run.capture_page(edit self, width: rig.PageWidth, polarity: Polarity) {
+  proved require not @catalog.needs_edge_before(:page)
+
   @drive.stop_at(@catalog.next_position(width))
   lamp = lamp_for(@track.between(@catalog.done, @catalog.done + width))
   @capture(:page, width, polarity, lamp)
@@ -91,7 +94,12 @@ fn Run.cover(edit self, length: planner.Length) {
     invariant follows_encoder(old @drive.position, @drive.position)
     invariant lists_every_capture(old @catalog.frames, @catalog.frames)
 
-    width = left / left.ceil_div(overlap_stride)
+    width = if @catalog.needs_edge_before(:doubtful) {
+      1
+    } else {
+      left / left.ceil_div(overlap_stride)
+    }
+
     position = @catalog.next_position(width)
     @drive.stop_at(position)
 
@@ -105,6 +113,7 @@ fn Run.cover(edit self, length: planner.Length) {
 
 fn Run.capture(edit self, kind: Kind, width: Size, polarity: Polarity, lamp: rig.Lamp) {
   proved require catalog.fits(kind, width)
+  proved require not @catalog.needs_edge_before(kind) or (kind is :doubtful and width == 1)
 
   @drive.photograph(@catalog.next_number(), lamp)
   @catalog.add(kind, width, polarity, lamp)

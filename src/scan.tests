@@ -45,6 +45,18 @@ test "overlapping pages are covered and flagged" {
     == [catalog.Stretch { start: 9, end: 261, first: 1, last: 4 }]
 }
 
+test "a page is whole in a picture even if a gutter leaves only a part of it in doubt" {
+  gutter = 90 + 4 * each(0..=10)
+  description = each(
+    "gutter 12 {gutter}; page 192; overlap 30; page 180; gap 20",
+    "page 180; overlap 30; gutter 12 {180 - gutter}; page 192; gap 20",
+  )
+
+  frames = scan(description).catalog.frames
+  expect frames.count(frame => frame.kind is :page) == 1
+  expect pages_in(description).all(page => page.is_whole_in(frames))
+}
+
 test "in doubt, the lamp is set for the whole picture and not just the slice" {
   description = "positive 100 20; page 300; positive 250 20; page 300; positive 120 20; page 300"
   readings = readings_of(description)
