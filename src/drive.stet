@@ -13,10 +13,11 @@ pub table Fault  | message: LogLine {
   glass_not_shut | "the glass won't close"
 }
 
-// `position` is the encoder's latest answer.
+// `position` is the encoder's latest answer, and `target` is where the film was last sent.
 pub type Drive {
   pub readonly position: Int = threaded_position,
   pub readonly steps_reversed: Int = 0,
+  pub readonly target: ProofOnly<Int> = proof_only(threaded_position),
 }
 
 pub fn Drive.new() -> Drive { Drive {} }
@@ -27,14 +28,28 @@ pub spec fn follows_encoder(before: Int, now: Int) -> Bool {
   if Machine.wind called { last Machine.wind(_) returned at and at == now } else { now == before }
 }
 
+// The same, for where the film was last sent.
+pub spec fn follows_targets(before: Int, now: Int) -> Bool {
+  if Drive.wind_to called {
+    last Drive.wind_to(_, to) returned _ and to == now
+  } else {
+    now == before
+  }
+}
+
 pub fn open_glass() {
   if Machine.move_glass(:open) is not :open { fail Fault.glass_not_open }
 }
 
 // Winds forward until the camera is at this position or beyond it.
 pub fn Drive.reach(edit self, target: Int) {
+  proved require target >= @target or @position >= @target
+  claim if succeeds { @position >= target and @position >= @target }
+  claim @target <= max(target, old @target)
+
   for _ in 0..most_moves {
-    invariant follows_encoder(old @position, @position)
+    invariant @target <= max(target, old @target) and (target >= @target or @position >= @target)
+    invariant follows_encoder(old @position, @position) and follows_targets(old @target, @target)
 
     if @position >= target { return }
     @wind_to(target)
@@ -44,11 +59,13 @@ pub fn Drive.reach(edit self, target: Int) {
 }
 
 pub fn Drive.stop_at(edit self, target: Int) {
-  claim if succeeds { @position == target }
+  proved require target >= @target and @position >= @target
+  claim if succeeds { @position == target and @target <= target }
 
   @reach(target - approach)
   for _ in 0..most_moves {
-    invariant follows_encoder(old @position, @position)
+    invariant @target <= target
+    invariant follows_encoder(old @position, @position) and follows_targets(old @target, @target)
 
     if @position == target { return }
     @wind_to(target)
@@ -57,7 +74,14 @@ pub fn Drive.stop_at(edit self, target: Int) {
   if @position != target { fail Fault.jammed }
 }
 
+// The film is never sent to a place before one that it's been sent to. So if it goes backward, the
+// motor had taken it too far, and it goes back no further than where it should have stopped.
 fn Drive.wind_to(edit self, target: Int) {
+  proved require target >= @target
+  claim before Machine.wind(steps) { old @position + steps == target }
+  claim Machine.wind.calls.size == 1 and @target == target
+
+  @target = proof_only(target)
   reached = Machine.wind(target - @position)
   @steps_reversed += max(@position - reached, 0)
   @position = reached

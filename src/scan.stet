@@ -1,10 +1,10 @@
 // Runs a reel through the machine, and captures what's on it.
 import ./catalog { Catalog, Frame, Kind }
 import ./columns { polarity_of }
-import ./drive { Drive, Fault, follows_encoder, open_glass }
+import ./drive { Drive, Fault, follows_encoder, follows_targets, open_glass }
 import ./exposure { lamp_for }
 import ./planner { Planner }
-import ./rig { Machine, Polarity, overlap_stride, sensor_lead, view_width }
+import ./rig { Machine, Polarity, overlap_stride, sensor_lead, threaded_position, view_width }
 import ./track { Track }
 
 // After a fault, the catalog has the frames that were captured before it.
@@ -20,6 +20,14 @@ pub fn scan_reel() -> Outcome {
   // A picture is taken with the glass closed, and labeled with the encoder's latest position.
   claim before Machine.capture(_, _) { last Machine.move_glass(_) returned :closed }
   claim before Machine.capture(_, position) { last Machine.wind(_) returned at and at == position }
+
+  // The film reverses only to take back an overrun. Every move is worked out from the encoder's
+  // latest position by `wind_to`, whose targets never decrease.
+  claim never uses Machine.wind except [Drive.wind_to]
+  claim before Drive.wind_to(drive, _) { follows_encoder(threaded_position, drive.position) }
+  claim before Drive.wind_to(_, target) {
+    Drive.wind_to never called or (last Drive.wind_to(_, earlier) returned _ and earlier <= target)
+  }
 
   // The list has exactly the pictures that were taken. So, by the catalog's own claims, their
   // positions strictly increase, and no number is used twice.
@@ -55,11 +63,18 @@ spec fn lists_every_capture(before: [Frame], now: [Frame]) -> Bool {
       + Machine.capture.calls.map(call => (call.args.number, call.args.position))
 }
 
+// Whether the film is at or past its last target, and that's before anything still to be captured.
+spec fn Run.is_on_course(self) -> Bool { @drive.target <= min(@drive.position, @catalog.done) }
+
 fn Run.capture_all(edit self) {
+  proved require @is_on_course()
+
   open_glass()
   loop {
     invariant follows_encoder(old @drive.position, @drive.position)
+    invariant follows_targets(old @drive.target, @drive.target)
     invariant lists_every_capture(old @catalog.frames, @catalog.frames)
+    invariant @is_on_course()
 
     // No frame that's still to come is centered before `done`. So the camera can wait there, which
     // gives the longest lookahead that needs no reversing.
@@ -80,7 +95,7 @@ fn Run.capture_all(edit self) {
 }
 
 fn Run.capture_page(edit self, width: rig.PageWidth, polarity: Polarity) {
-  proved require not @catalog.needs_edge_before(:page)
+  proved require @is_on_course() and not @catalog.needs_edge_before(:page)
 
   @drive.stop_at(@catalog.next_position(width))
   lamp = lamp_for(@track.between(@catalog.done, @catalog.done + width))
@@ -89,10 +104,14 @@ fn Run.capture_page(edit self, width: rig.PageWidth, polarity: Polarity) {
 
 // Captures doubtful film in even slices, each narrow enough for the pictures to overlap.
 fn Run.cover(edit self, length: planner.Length) {
+  proved require @is_on_course()
+
   var left: Int = length
   while left > 0 {
     invariant follows_encoder(old @drive.position, @drive.position)
+    invariant follows_targets(old @drive.target, @drive.target)
     invariant lists_every_capture(old @catalog.frames, @catalog.frames)
+    invariant @is_on_course()
 
     width = if @catalog.needs_edge_before(:doubtful) {
       1

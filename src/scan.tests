@@ -2,10 +2,31 @@ import ./catalog { Frame }
 import ./films { invented, readings_of, reel_of }
 import ./simulator { Picture, Simulator }
 
+data Move { steps: Int, reached: Int }
+
+// Each backward move takes back no more than the move before it overran.
+fn expect_only_overruns_reversed(moves: [Move]) {
+  var position = -640, overrun = 0
+  for move in moves {
+    expect -move.steps <= max(overrun, 0)
+    overrun = move.reached - (position + move.steps)
+    position = move.reached
+  }
+}
+
 // Scans a reel, and checks that the catalog agrees with what the machine did.
 fn scan(description: Str) -> Outcome {
   var machine = Simulator.new(reel_of(description))
-  outcome = with Machine = edit machine { scan_reel() }
+  outcome = with Machine = edit machine {
+    scanned = scan_reel()
+    expect_only_overruns_reversed(Machine.wind.calls.map(call => Move {
+      steps: call.args.steps,
+      reached: call.result else panic("the simulator always answers"),
+    }))
+
+    scanned
+  }
+
   expect outcome.steps_reversed == machine.steps_reversed
   expect machine.pictures == outcome.catalog.frames.map(frame => Picture {
     number: frame.number,
@@ -23,6 +44,29 @@ test "each page is stopped under the camera, without reversing" {
   expect positions(outcome) == [50, 200, 9360, 9480]
   expect outcome.steps_reversed == 0 and outcome.fault is none
   expect outcome.catalog.done == 10_225
+}
+
+test "a splice on the way to a frame makes the film reverse once, by its overrun" {
+  var machine = Simulator.new(reel_of("gap 40; splice 2 49; page 100; gap 40"))
+  with Machine = edit machine {
+    expect positions(scan_reel()) == [90]
+    expect Machine.wind.calls.map(call => call.args.steps).filter(steps => steps < 0) == [-6]
+  }
+}
+
+type Spacing = Int where 1 <= it <= 40
+
+test "however close the splices are, each move back only takes back an overrun" (
+  spacings: List<Spacing>,
+  seed: u32,
+) {
+  var splices = "", at = 0
+  for spacing in spacings.repeat(20) {
+    at += spacing
+    splices.add("splice 2 {at};")
+  }
+
+  expect scan("{splices} {invented(8, seed)}").fault is none
 }
 
 test "an empty or blank reel has no frames" {
