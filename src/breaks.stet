@@ -30,6 +30,8 @@ pub data Break { start: Size, end: Size, strength: Size, murky_before: Size }
 // The columns have to start with a picture. The first break is at their start, and the last one
 // reaches their end.
 pub fn find_breaks(columns: [Column], polarity: Polarity) -> List<Break> {
+  claim every each in result { each.start <= columns.size }
+
   var breaks: List<Break> = [Break { start: 0, end: 0, strength: certain, murky_before: 0 }]
   var at: Size = 0, murky: Size = 0
   while at < columns.size {

@@ -46,6 +46,7 @@ pub fn Drive.reach(edit self, target: Int) {
   proved require target >= @target or @position >= @target
   claim if succeeds { @position >= target and @position >= @target }
   claim @target <= max(target, old @target)
+  claim follows_encoder(old @position, @position) and follows_targets(old @target, @target)
 
   for _ in 0..most_moves {
     invariant @target <= max(target, old @target) and (target >= @target or @position >= @target)
@@ -61,6 +62,7 @@ pub fn Drive.reach(edit self, target: Int) {
 pub fn Drive.stop_at(edit self, target: Int) {
   proved require target >= @target and @position >= @target
   claim if succeeds { @position == target and @target <= target }
+  claim follows_encoder(old @position, @position) and follows_targets(old @target, @target)
 
   @reach(target - approach)
   for _ in 0..most_moves {

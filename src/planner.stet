@@ -30,6 +30,10 @@ pub fn Planner.next(edit self, ahead: [Column]) -> Verdict {
 
   claim if result is :blank(length) { length <= ahead.size and ahead[length - 1].look is :empty }
 
+  // A verdict is only about film that has been seen.
+  claim if result is :page(width, _) { width <= ahead.size }
+  claim if result is :doubt(length) { length <= ahead.size }
+
   // The farthest columns may still turn out to be hazy, so they aren't passed over yet.
   blank = blank_length(ahead.first_items(sensor_lead - haze.longest_delay))
 

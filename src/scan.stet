@@ -29,6 +29,9 @@ pub fn scan_reel() -> Outcome {
     Drive.wind_to never called or (last Drive.wind_to(_, earlier) returned _ and earlier <= target)
   }
 
+  // Every reading goes into the track, whose own claims keep it at its position.
+  claim never uses Machine.read_sensors except [Track.read_sensors]
+
   // The list has exactly the pictures that were taken. So, by the catalog's own claims, their
   // positions strictly increase, and no number is used twice.
   claim lists_every_capture([], result.catalog.frames)
@@ -66,15 +69,22 @@ spec fn lists_every_capture(before: [Frame], now: [Frame]) -> Bool {
 // Whether the film is at or past its last target, and that's before anything still to be captured.
 spec fn Run.is_on_course(self) -> Bool { @drive.target <= min(@drive.position, @catalog.done) }
 
+// Whether the track has the next `length` steps, and all that a picture of them would show behind.
+spec fn Run.has_in_track(self, length: Int) -> Bool {
+  0 <= @catalog.done
+    and @catalog.done + length <= @track.seen.size
+    and @track.first <= max(@catalog.done - view_width / 2, 0)
+}
+
 fn Run.capture_all(edit self) {
-  proved require @is_on_course()
+  proved require @is_on_course() and @has_in_track(0)
 
   open_glass()
   loop {
     invariant follows_encoder(old @drive.position, @drive.position)
     invariant follows_targets(old @drive.target, @drive.target)
     invariant lists_every_capture(old @catalog.frames, @catalog.frames)
-    invariant @is_on_course()
+    invariant @is_on_course() and @has_in_track(0)
 
     // No frame that's still to come is centered before `done`. So the camera can wait there, which
     // gives the longest lookahead that needs no reversing.
@@ -95,7 +105,7 @@ fn Run.capture_all(edit self) {
 }
 
 fn Run.capture_page(edit self, width: rig.PageWidth, polarity: Polarity) {
-  proved require @is_on_course() and not @catalog.needs_edge_before(:page)
+  proved require @is_on_course() and @has_in_track(width) and not @catalog.needs_edge_before(:page)
 
   @drive.stop_at(@catalog.next_position(width))
   lamp = lamp_for(@track.between(@catalog.done, @catalog.done + width))
@@ -104,14 +114,14 @@ fn Run.capture_page(edit self, width: rig.PageWidth, polarity: Polarity) {
 
 // Captures doubtful film in even slices, each narrow enough for the pictures to overlap.
 fn Run.cover(edit self, length: planner.Length) {
-  proved require @is_on_course()
+  proved require @is_on_course() and @has_in_track(length)
 
   var left: Int = length
   while left > 0 {
     invariant follows_encoder(old @drive.position, @drive.position)
     invariant follows_targets(old @drive.target, @drive.target)
     invariant lists_every_capture(old @catalog.frames, @catalog.frames)
-    invariant @is_on_course()
+    invariant @is_on_course() and left >= 0 and @has_in_track(left)
 
     width = if @catalog.needs_edge_before(:doubtful) {
       1
