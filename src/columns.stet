@@ -22,9 +22,17 @@ pub type Look =
 // `contrast` is how much brighter the picture is than the rims, and `peak` is the highest reading.
 pub data Column { look: Look, contrast: i16, peak: u8 }
 
+// Whether the picture's six sensors average less than 8 levels from the two on the rims.
+pub spec fn shows_nothing(reading: Reading) -> Bool {
+  picture = Int(reading[1]) + reading[2] + reading[3] + reading[4] + reading[5] + reading[6]
+  rims = Int(reading[0]) + reading[7]
+  -8 * 6 < picture - 3 * rims < 8 * 6
+}
+
 pub inline fn classify(reading: Reading) -> Column {
   claim every level in reading { level <= result.peak }
   claim reading.has(result.peak)
+  claim (result.look is :empty) == shows_nothing(reading)
 
   var low = reading[1], high = reading[1]
   for k in 1..sensor_count - 1 {

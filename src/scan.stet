@@ -1,14 +1,23 @@
 // Runs a reel through the machine, and captures what's on it.
 import ./catalog { Catalog, Frame, Kind }
 import ./columns { polarity_of }
+import ./coverage { misses_nothing }
 import ./drive { Drive, Fault, follows_encoder, follows_targets, open_glass }
 import ./exposure { lamp_for }
 import ./planner { Planner }
-import ./rig { Machine, Polarity, overlap_stride, sensor_lead, threaded_position, view_width }
+import ./rig {
+  Machine, Polarity, Reading, overlap_stride, sensor_lead, threaded_position, view_width,
+}
 import ./track { Track }
 
-// After a fault, the catalog has the frames that were captured before it.
-pub data Outcome { catalog: Catalog, steps_reversed: Int, fault: Fault? }
+// After a fault, the catalog has the frames that were captured before it. `seen` has every
+// reading that the sensors gave, in order.
+pub data Outcome {
+  catalog: Catalog,
+  steps_reversed: Int,
+  fault: Fault?,
+  seen: ProofOnly<List<Reading>>,
+}
 
 type Run { drive: Drive, track: Track, planner: Planner, catalog: Catalog }
 
@@ -31,6 +40,9 @@ pub fn scan_reel() -> Outcome {
 
   // Every reading goes into the track, whose own claims keep it at its position.
   claim never uses Machine.read_sensors except [Track.read_sensors]
+
+  // No page is passed over, as far as the scan got.
+  claim misses_nothing(result.catalog.frames, result.seen, result.catalog.done)
 
   // The list has exactly the pictures that were taken. So, by the catalog's own claims, their
   // positions strictly increase, and no number is used twice.
@@ -56,7 +68,12 @@ pub fn scan_reel() -> Outcome {
 
   var fault: Fault? = none
   run.capture_all() catch e { fault = e }
-  Outcome { steps_reversed: run.drive.steps_reversed, catalog: take run.catalog, fault }
+  Outcome {
+    steps_reversed: run.drive.steps_reversed,
+    catalog: take run.catalog,
+    fault,
+    seen: proof_only(run.track.seen),
+  }
 }
 
 // Whether `now` is `before`, and then a frame for each picture that was taken, with its label.
@@ -66,37 +83,48 @@ spec fn lists_every_capture(before: [Frame], now: [Frame]) -> Bool {
       + Machine.capture.calls.map(call => (call.args.number, call.args.position))
 }
 
-// Whether the film is at or past its last target, and that's before anything still to be captured.
-spec fn Run.is_on_course(self) -> Bool { @drive.target <= min(@drive.position, @catalog.done) }
+// What holds between one verdict or slice and the next.
+spec fn Run.is_in_order(self) -> Bool {
+  done = @catalog.done
 
-// Whether the track has the next `length` steps, and all that a picture of them would show behind.
-spec fn Run.has_in_track(self, length: Int) -> Bool {
-  0 <= @catalog.done
-    and @catalog.done + length <= @track.seen.size
-    and @track.first <= max(@catalog.done - view_width / 2, 0)
+  // The film is at or past its last target, and nothing still to be captured is before that.
+  is_on_course = @drive.target <= min(@drive.position, done)
+
+  // The track reaches from the back of the camera's view to the film that's still to come.
+  is_in_track = 0 <= done <= @track.seen.size and @track.first <= max(done - view_width / 2, 0)
+  is_on_course and is_in_track and misses_nothing(@catalog.frames, @track.seen, done)
+}
+
+// Whether the change from `before` is just what the machine has been told, and has answered.
+spec fn Run.follows_machine(self, before: Run) -> Bool {
+  follows_encoder(before.drive.position, @drive.position)
+    and follows_targets(before.drive.target, @drive.target)
+    and lists_every_capture(before.catalog.frames, @catalog.frames)
 }
 
 fn Run.capture_all(edit self) {
-  proved require @is_on_course() and @has_in_track(0)
+  proved require @is_in_order()
+  claim lists_every_capture(old @catalog.frames, @catalog.frames)
+  claim misses_nothing(@catalog.frames, @track.seen, @catalog.done)
 
   open_glass()
   loop {
-    invariant follows_encoder(old @drive.position, @drive.position)
-    invariant follows_targets(old @drive.target, @drive.target)
-    invariant lists_every_capture(old @catalog.frames, @catalog.frames)
-    invariant @is_on_course() and @has_in_track(0)
+    invariant @is_in_order() and @follows_machine(old self)
 
     // No frame that's still to come is centered before `done`. So the camera can wait there, which
     // gives the longest lookahead that needs no reversing.
     done = @catalog.done
     @drive.reach(done)
-    @track.read_sensors()
+    @read_sensors()
     @track.forget_before(done - view_width / 2)
     ahead = @track.between(done, done + sensor_lead)
     if ahead.is_empty() { return }
 
     match @planner.next(ahead) {
-      :blank(length) => @catalog.pass_over(length)
+      :blank(length) => {
+        proof coverage.after_passing_over(@catalog.frames, @track.seen, done, ahead, length)
+        @catalog.pass_over(length)
+      }
       :page(_, _) if @catalog.needs_edge_before(:page) => @cover(1)  // The rest is judged again.
       :page(width, polarity) => @capture_page(width, polarity)
       :doubt(length) => @cover(length)
@@ -104,8 +132,20 @@ fn Run.capture_all(edit self) {
   }
 }
 
+fn Run.read_sensors(edit self) {
+  proved require misses_nothing(@catalog.frames, @track.seen, @catalog.done)
+  claim misses_nothing(@catalog.frames, @track.seen, @catalog.done)
+  claim @track.first == old @track.first and @track.seen.size >= (old @track.seen).size
+
+  @track.read_sensors()
+  proof coverage.after_reading(@catalog.frames, old @track.seen, @catalog.done, @track.seen)
+}
+
 fn Run.capture_page(edit self, width: rig.PageWidth, polarity: Polarity) {
-  proved require @is_on_course() and @has_in_track(width) and not @catalog.needs_edge_before(:page)
+  proved require @is_in_order() and @catalog.done + width <= @track.seen.size
+  proved require not @catalog.needs_edge_before(:page)
+  claim @follows_machine(old self) and misses_nothing(@catalog.frames, @track.seen, @catalog.done)
+  claim if succeeds { @is_in_order() }
 
   @drive.stop_at(@catalog.next_position(width))
   lamp = lamp_for(@track.between(@catalog.done, @catalog.done + width))
@@ -114,14 +154,16 @@ fn Run.capture_page(edit self, width: rig.PageWidth, polarity: Polarity) {
 
 // Captures doubtful film in even slices, each narrow enough for the pictures to overlap.
 fn Run.cover(edit self, length: planner.Length) {
-  proved require @is_on_course() and @has_in_track(length)
+  proved require @is_in_order() and @catalog.done + length <= @track.seen.size
+  claim @follows_machine(old self) and misses_nothing(@catalog.frames, @track.seen, @catalog.done)
+  claim if succeeds {
+    @is_in_order() and @catalog.done == old @catalog.done + length
+  }
 
   var left: Int = length
   while left > 0 {
-    invariant follows_encoder(old @drive.position, @drive.position)
-    invariant follows_targets(old @drive.target, @drive.target)
-    invariant lists_every_capture(old @catalog.frames, @catalog.frames)
-    invariant @is_on_course() and left >= 0 and @has_in_track(left)
+    invariant @is_in_order() and @follows_machine(old self)
+    invariant left >= 0 and @catalog.done + left == old @catalog.done + length <= @track.seen.size
 
     width = if @catalog.needs_edge_before(:doubtful) {
       1
@@ -133,7 +175,7 @@ fn Run.cover(edit self, length: planner.Length) {
     @drive.stop_at(position)
 
     // A page may be anywhere in the picture, so all of it is metered.
-    @track.read_sensors()
+    @read_sensors()
     view = @track.between(position - view_width / 2, position + view_width / 2)
     @capture(:doubtful, width, polarity_of(view), lamp_for(view))
     left -= width
@@ -141,10 +183,20 @@ fn Run.cover(edit self, length: planner.Length) {
 }
 
 fn Run.capture(edit self, kind: Kind, width: Size, polarity: Polarity, lamp: rig.Lamp) {
-  proved require catalog.fits(kind, width)
+  proved require catalog.fits(kind, width) and @catalog.done + width <= @track.seen.size
   proved require not @catalog.needs_edge_before(kind) or (kind is :doubtful and width == 1)
+  proved require @drive.position == @catalog.done + width / 2
+  proved require misses_nothing(@catalog.frames, @track.seen, @catalog.done)
+  claim misses_nothing(@catalog.frames, @track.seen, @catalog.done)
+  claim lists_every_capture(old @catalog.frames, @catalog.frames)
+  claim if succeeds { @catalog.done == old @catalog.done + width }
 
   @drive.photograph(@catalog.next_number(), lamp)
   @catalog.add(kind, width, polarity, lamp)
+  proof coverage.after_capturing(
+    old @catalog.frames,
+    @track.seen,
+    @catalog.frames[@catalog.frames.size - 1],
+  )
   open_glass()
 }
