@@ -38,6 +38,8 @@ pub fn Optics.new(film: reel.Reel) -> Optics {
 
 // Appends the readings at the next `count` positions.
 pub simd fn Optics.read(edit self, count: Size, edit readings: List<Reading>) {
+  claim readings.size == (old readings).size + count
+
   for _ in 0..count {
     noise = random_row(@front, :noise)
     amplitude = u16(@stock.noise)

@@ -44,6 +44,12 @@ pub fn scan_reel() -> Outcome {
   // No page is passed over, as far as the scan got.
   claim misses_nothing(result.catalog.frames, result.seen, result.catalog.done)
 
+  // With no fault, that's the whole reel: the sensors had given no reading beyond it, though they
+  // were read with the film wound a full lookahead further.
+  claim if result.fault is none {
+    result.catalog.done == result.seen.size and has_read_sensors_from(result.catalog.done)
+  }
+
   // The list has exactly the pictures that were taken. So, by the catalog's own claims, their
   // positions strictly increase, and no number is used twice.
   claim lists_every_capture([], result.catalog.frames)
@@ -83,6 +89,12 @@ spec fn lists_every_capture(before: [Frame], now: [Frame]) -> Bool {
       + Machine.capture.calls.map(call => (call.args.number, call.args.position))
 }
 
+// Whether the sensors have been read since the film last moved, with the camera here or beyond.
+spec fn has_read_sensors_from(position: Int) -> Bool {
+  (last Machine.wind(_) returned at and at >= position)
+    and after Machine.wind(_) returned _ { Machine.read_sensors called }
+}
+
 // What holds between one verdict or slice and the next.
 spec fn Run.is_in_order(self) -> Bool {
   done = @catalog.done
@@ -103,9 +115,12 @@ spec fn Run.follows_machine(self, before: Run) -> Bool {
 }
 
 fn Run.capture_all(edit self) {
-  proved require @is_in_order()
+  proved require @is_in_order() and @drive.position < 0
   claim lists_every_capture(old @catalog.frames, @catalog.frames)
   claim misses_nothing(@catalog.frames, @track.seen, @catalog.done)
+  claim if succeeds {
+    @catalog.done == @track.seen.size and has_read_sensors_from(@catalog.done)
+  }
 
   open_glass()
   loop {

@@ -23,6 +23,7 @@ pub type Simulator {
   pub readonly pictures: List<Picture> = [],
   pub readonly steps_reversed: Int = 0,
 }
+  claim @position <= @farthest
 
 pub fn Simulator.new(film: Reel) -> Simulator {
   var joints = film.features.filter(each => each.mark is :splice).map(splice => splice.middle())
@@ -38,6 +39,8 @@ pub fn Simulator.new(film: Reel) -> Simulator {
 
 pub Simulator is Machine {
   fn wind(edit self, steps: Int) -> Int {
+    claim result == @position
+
     if @glass is :closed { panic("the film was wound with the glass closed") }
 
     var stop = @position + steps
@@ -52,6 +55,10 @@ pub Simulator is Machine {
   }
 
   fn read_sensors(edit self, edit readings: List<Reading>) {
+    // The readings stop short of the sensors only at the end of the reel.
+    claim readings.size - (old readings).size == @sensed - old @sensed
+    claim @sensed == @length or @position + sensor_lead <= @sensed < @length
+
     reached = min(@farthest + sensor_lead, @length)
     @optics.read(reached - @sensed, edit readings)
     @sensed = reached
