@@ -47,12 +47,4 @@ pub proof fn after_passing_over(
   require 1 <= length <= ahead.size and ahead[length - 1].look is :empty
   require every at in 0..length { not has_picture_at(ahead, at) }
   claim misses_nothing(frames, seen, done + length)
-
-  prove every at, column in ahead {
-    if column.look is :empty { shows_nothing_at(seen, done + at) }
-  }
-
-  prove every at in done..done + length { is_blank_at(seen, at) } by {
-    prove not has_picture_at(ahead, at - done)
-  }
 }
