@@ -53,22 +53,38 @@ The exit code is 0 for a finished scan, even with doubtful stretches. It's 1 if 
 A splice, fog or a gutter takes up no film. It lies on what follows, starting OFFSET steps on. `#` begins a comment.
 
 ## What's proved
-These hold for any reel, and whatever the motor and the glass answer.
+These hold for any reel, and whatever the motor, the sensors and the glass answer.
 - The film never moves unless the glass has reported that it's open. A picture is taken only with the glass closed, and is labeled with the encoder's latest position.
+- The film is never sent to a place before one that it has already been sent to. So it's reversed only after the motor has overrun, and by no more than that.
 - The catalog has exactly the pictures that were taken, even after a fault. They're numbered 1, 2, 3…, and their positions strictly increase.
 - Every capture is flagged, unless it was judged to be a page. Then all the film that was judged to be that page is in its picture.
-- Every flagged capture is in a doubtful stretch. A stretch's captures overlap by at least 192 steps, and any page up to that wide whose middle is in the stretch is whole in one of them.
-- Film is passed over only if the readings that it was judged by show nothing more than 2 steps wide.
+- Every flagged capture is in a doubtful stretch, and a stretch's captures overlap by at least 192 steps. A page up to that wide is whole in some picture:
+  - if it sticks out of a stretch by no more than 96 steps, which is so whenever its middle is in the stretch;
+  - or if the part that sticks out is listed as one page, which touches the stretch and has the real page's outer edge to within a step.
+
+  Nothing is proved of a page that sticks out further in another way, such as over film that looked blank.
+- Every step of film that the scan went past is between some frame's start and end, unless the sensors saw nothing at that step or at one of the next two. "Nothing" is a picture that's less than 8 levels from the rims. This is proved of the sensors' own readings, each at its position. Finding a fainter picture is only tested.
+- A scan that ends with no fault has dealt with every reading, and got no more with the sensors 640 steps further on. That's the whole reel if the sensors hold nothing back, which is proved of the simulator's.
 - The lamp is as bright as it can be without burning out any reading that it's given.
 
+The proofs stop at the catalog, before it's printed. They don't say that a scan ends, or that it ends without a fault or a panic.
+
+## What's checked at run time
+- What's listed as a page is 74 to 198 steps wide.
+- The simulator checks that the glass, the lamp and the labels are used properly.
+
 ## What's only tested
-- **Judging the film.** That covers interpreting and keeping the readings, the polarity, the boundaries, and which readings set the lamp. The dynamic program's least costs are compared with trying every layout, and whole scans with the reels' descriptions.
-- **Reversing.** There's none without splices, and at most 6 steps for each splice.
-- That a scan reaches the end of the reel, the printing of the list, and the simulator. The simulator also checks at run time that the glass, the lamp and the labels are used properly.
+- **Judging the film.** That covers faint pictures, the polarity, the boundaries, and which readings set the lamp. The dynamic program's least costs are compared with trying every layout, and whole scans with the reels' descriptions:
+  - On ordinary film, every undamaged page is found or flagged, and is whole in a picture, even if pages touch.
+  - On film with as little as 24 levels between clear and dense, and noise of up to 4, no page is passed over or cut, with or without fog.
+- **How little it reverses.** It doesn't without splices, and it takes back at most 6 steps for each splice.
+- That a working machine gets to the end of the reel, the printing of the list, and the rest of the simulator.
 
-On a million invented pages, 93.7% were found to within 12 steps, and 6.0% were flagged, mostly for fog, overlaps or width. The other 0.24% got wrong edges with no flag, mostly where two overlapping pages fit in one picture. About 30 pages of ordinary width weren't whole in any picture. Nearly all of those had a false boundary next to a hidden one, such as a wide gutter beside an overlap.
+On a million invented pages, 93.6% were found to within 12 steps, and 6.2% were flagged, mostly for fog, overlaps or width. The other 0.23% got wrong edges with no flag, mostly where two overlapping pages fit in one picture. 22 pages of ordinary width weren't whole in any picture. Nearly all of those had a false boundary next to a hidden one, such as a wide gutter beside an overlap.
 
-That scan took about 4 seconds and 140 MB. A real reel has about a thousand pages.
+That scan took about 5 seconds and 140 MB. A real reel has about a thousand pages.
+
+Thin film is harder than the tests show. Of 1.8 million pages with 45 to 90 levels between clear and dense, many of them fogged, 13 got wrong edges and 2 of those were cut, mostly at a band of fog a few steps wide. With 16 levels, 2% of pages were passed over.
 
 ## The code
-`rig` declares the machine. `reel`, `optics`, `simulator` and `invent` simulate it, and the finder sees none of them. Readings go through `columns`, `breaks`, `boundaries` and `planner`, and `scan` acts on the verdicts, through `drive` and `exposure`, and records them in `catalog`.
+`rig` declares the machine. `reel`, `optics`, `simulator` and `invent` simulate it, and the finder sees none of them. Readings go through `columns` and `haze` into `track`, and on through `breaks`, `boundaries` and `planner`. `scan` acts on the verdicts, through `drive` and `exposure`, and records them in `catalog`. `coverage` is only for proofs.

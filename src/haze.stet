@@ -6,7 +6,7 @@ import ./columns { Look, summed_contrast }
 import ./rig { Reading }
 
 // These are in sixths of a level. With noise of 4 levels, blank film gets that far about once in
-// a million steps.
+// four million steps.
 const allowance = 4
 const enough = 270
 
