@@ -84,7 +84,7 @@ On a million invented pages, 93.6% were found to within 12 steps, and 6.2% were 
 
 That scan took about 5 seconds and 140 MB. A real reel has about a thousand pages.
 
-Thin film is harder than the tests show. Of 1.8 million pages with 45 to 90 levels between clear and dense, many of them fogged, 13 got wrong edges and 2 of those were cut, mostly at a band of fog a few steps wide. With 16 levels, 2% of pages were passed over.
+Thin film is harder than the tests show. Of 1.8 million pages with 45 to 90 levels between clear and dense, many of them fogged, 13 got wrong edges and 2 of those were cut, mostly at a band of fog a few steps wide. With 16 levels, and fog near half of the pages, 2% were passed over.
 
 ## The code
 `rig` declares the machine. `reel`, `optics`, `simulator` and `invent` simulate it, and the finder sees none of them. Readings go through `columns` and `haze` into `track`, and on through `breaks`, `boundaries` and `planner`. `scan` acts on the verdicts, through `drive` and `exposure`, and records them in `catalog`. `coverage` is only for proofs.
