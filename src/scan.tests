@@ -221,6 +221,17 @@ test "two narrow pages with a hairline gap between them aren't listed as one" {
     .all(page => page.is_found_in(frames, 3) or page.is_flagged_in(frames))
 }
 
+test "a wide gutter in the middle of a wide page doesn't cut it" {
+  description = each(
+    "gap 50; gutter 12 85; page 186; gap 50",
+    "gap 50; gutter 18 82; page 186; gap 50",
+    "{spaced(110, 10).repeat(12)} gutter 6 92; page 190; gap 50",
+  )
+
+  frames = scan(description).catalog.frames
+  expect pages_in(description).all(page => page.is_whole_in(frames))
+}
+
 test "on a damaged reel, no page is passed over, and only splices cause reversing" (seed: u32) {
   description = invented(40, seed)
   outcome = scan(description)
