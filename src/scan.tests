@@ -232,6 +232,27 @@ test "a wide gutter in the middle of a wide page doesn't cut it" {
   expect pages_in(description).all(page => page.is_whole_in(frames))
 }
 
+// NOTES.md asks the owner about reels of narrower pages.
+type UsualWidth = Int where 100 <= it <= 192
+type GutterWidth = Int where 1 <= it <= 30
+
+test "a page between gaps is whole, and found or flagged, wherever its gutter is" (
+  usual: UsualWidth,
+  layout: List<(PageWidth, GutterWidth, u8)>,
+) {
+  var description = ""
+  for (width, gutter, offset) in layout {
+    description.add(spaced(usual, 10).repeat(12))
+    description.add("gutter {gutter} {Int(offset) % width}; {spaced(width, 30)}")
+  }
+
+  frames = scan(description).catalog.frames
+  for page in pages_in(description) {
+    expect page.is_whole_in(frames)
+    expect page.is_found_in(frames, 1) or page.is_flagged_in(frames)
+  }
+}
+
 test "on a damaged reel, no page is passed over, and only splices cause reversing" (seed: u32) {
   description = invented(40, seed)
   outcome = scan(description)
