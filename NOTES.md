@@ -6,7 +6,7 @@
 - Does a very short doubtful stretch need more than one capture? Here one of up to 64 steps gets a single flagged capture, which already shows at least 96 steps on either side of it.
 - How much doubt is worth how much risk? The sensors can't tell a wide gutter from the seam between two touching pages. So if a gutter is the only break in a run whose real boundary is hidden, the run is cut there with no flag. Flagging every faint seam would stop that, but would also flag most pages that touch.
 - Should fog be flagged even where no picture shows through it? Here it isn't, since it then reads just like tape or a change of film. So a fogged page can still be passed over on film with under about 24 levels between clear and dense.
-- Is a wide page with a wide gutter near its middle worth a flag? It reads just like two narrow pages that touch, so here both are flagged, whatever the recent widths were. That flags 0.2% more of an invented reel's pages.
+- Is a wide page with a wide gutter near its middle worth a flag? It reads just like two narrow pages that touch, so here both are flagged, unless the recent pages were alike and under 100 steps wide. On such a reel, the wide page is cut in two with no flag. Stopping that would flag every two of its pages that touch.
 - Does rule 3 cover a page that's mostly outside a doubtful stretch? Here a stretch's pictures reach 96 steps beyond it, or 128 where it touches a page. To show every page that has a single step in it, they'd have to reach 191, with more captures over its neighbors.
 
 ## Rules that must always hold
@@ -22,7 +22,7 @@
 - The polarity is decided for each frame, since a splice may join negative film to positive.
 - A picture is seen at once if it differs from the film's rims by 8 levels. A fainter one is seen if it keeps to one side of them for long enough, which takes 35 steps at 2 levels, and is then doubtful. Anything else is blank film, and so is a speck of 1 or 2 steps. A page with more than 8 steps that differ by less than 24 levels is doubtful, and so is one with a band that looks blank, but averages 3 levels over 4 steps.
 - A measured width may be 6 steps outside 80 to 192 and still be a page, to allow for blur.
-- Two touching pages that could also be one wide page are doubtful, unless the seam is strong or the recent pages make the wide one very unlikely.
+- Two pages that could also be one wide page are doubtful, sometimes even with a gap of up to 5 steps between them, unless the recent pages were alike and under 100 steps wide.
 - Overlapping pages that together are no wider than a page, and show no seam, are listed as one page.
 - Doubtful pieces with less than 64 steps of blank film between them are one stretch.
 - Where a doubtful stretch touches a page, its slice at that edge is 1 step wide, so that the picture shows 128 steps of the page.

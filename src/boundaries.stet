@@ -54,11 +54,11 @@ pub fn Lookahead.first_piece(self) -> Piece {
 }
 
 // Whether a page that ends at this break could be just a part of the rival's page. Cutting a page
-// in two at a gutter loses text, so a weak break isn't enough, unless the wider page would be very
-// odd.
+// in two at a gutter loses text, and a wide gutter makes as strong a break as a seam does. The cut
+// is only risked among narrow pages, since every two of them that touch would otherwise be flagged.
 fn Lookahead.may_be_split(self, end: Size, rival: Piece) -> Bool {
   :page(other) = rival else return false
-  other > end and @breaks[end].strength < firm and not @widths.is_very_odd(@breaks[other].start)
+  other > end and not (@widths.are_narrow() and @widths.is_very_odd(@breaks[other].start))
 }
 
 // Whether a page that ends at this break could be the rival's page and a second one. The recent

@@ -39,9 +39,11 @@ test "what could be two narrow pages isn't joined, on a hint from the widths" {
   expect seams([(each(73, 107), 6)], 180, usual_width: 180).first_piece() == :page(2)
 }
 
-test "what could be one wide page isn't split at a weak break, on a hint from the widths" {
-  expect seams([(86, 7)], 172, usual_width: 120).first_piece() == :doubt(2)
-  expect seams([(86, firm)], 172, usual_width: 120).first_piece() == :page(1)
+test "what could be one wide page is only split at a certain break, or among narrow pages" {
+  strength = each(7, firm, certain - 1)
+  expect seams([(86, strength)], 172, usual_width: each(100, 120)).first_piece() == :doubt(2)
+  expect seams([(86, strength)], 172, usual_width: 99).first_piece() == :page(1)
+  expect seams([(86, certain)], 172, usual_width: 120).first_piece() == :page(1)
 }
 
 test "only a firm break can part a page from a doubtful piece" {

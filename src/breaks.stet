@@ -19,7 +19,7 @@ const narrowest_haze = 4
 pub const most_murky_columns = 8
 
 // A firm break is believed by itself, while a weaker one needs a page on both sides. No page
-// reaches across a certain one.
+// reaches across a certain one, which only a gap can be.
 pub const firm = 9
 pub const certain = 16
 
@@ -111,7 +111,10 @@ fn seam_strength(columns: [Column], start: Size, end: Size) -> Size {
   // What lies between the margins needn't stand out: a hairline gap blurs to the level of print.
   first = band.find_where(column => strength_of(column) >= least) else return 0
   last = band.find_last_where(column => strength_of(column) >= least) else return 0
-  if last + 1 - first >= narrowest_seam { paper_count(band) } else { 0 }
+  if last + 1 - first < narrowest_seam { return 0 }
+
+  // However wide it is, it may be a gutter.
+  min(paper_count(band), certain - 1)
 }
 
 fn strength_of(column: Column) -> Int { Int(column.contrast).abs() }

@@ -21,6 +21,10 @@ test "a seam is cut in its middle" {
   expect inner_breaks(sketch("####________####")) == [(8, 8, 8)]
 }
 
+test "a seam is never certain, since it may be a gutter" {
+  expect inner_breaks(sketch("####{"_".repeat(20)}####")) == [(14, 14, certain - 1)]
+}
+
 test "a seam is found even if a hairline gap in it reads like the print" {
   var columns = sketch("######______######")
   for at in 7..10 { columns[at].contrast = 100 }
