@@ -221,6 +221,18 @@ test "two narrow pages with a hairline gap between them aren't listed as one" {
     .all(page => page.is_found_in(frames, 3) or page.is_flagged_in(frames))
 }
 
+test "two pages aren't listed as one when a splice or noise hides their seam" {
+  description = each(
+    "gap 50; splice 30 75; page 90; page 90; gap 50",
+    "negative 220 40 10; gap 50; page 90; page 90; gap 50",
+    "negative 220 40 5; {"page 88; gap 2; page 80; gap 30;".repeat(10)}",
+  )
+
+  frames = scan(description).catalog.frames
+  expect pages_in(description)
+    .all(page => page.is_found_in(frames, 8) or page.is_flagged_in(frames))
+}
+
 test "a wide gutter in the middle of a wide page doesn't cut it" {
   description = each(
     "gap 50; gutter 12 85; page 186; gap 50",
