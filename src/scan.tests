@@ -233,6 +233,40 @@ test "two pages aren't listed as one when a splice or noise hides their seam" {
     .all(page => page.is_found_in(frames, 8) or page.is_flagged_in(frames))
 }
 
+table Overlay | word: Str {
+  splice      | "splice"
+  fog         | "fog"
+  gutter      | "gutter"
+}
+
+type OverlayWidth = Int where 1 <= it <= 60
+type Range = Int where 24 <= it <= 215
+type Noise = Int where 0 <= it <= 15
+type Shift = Int where -12 <= it <= 12
+
+test "on any film, whatever lies on their seam, no two pages are listed as one" (
+  polarity: Polarity,
+  range: Range,
+  noise: Noise,
+  pairs: List<(NarrowWidth, Hairline, NarrowWidth, (Overlay, OverlayWidth, Shift)?)>,
+) {
+  var description = "{polarity.name} {40 + range} 40 {noise};"
+  for (left, hairline, right, damage) in pairs {
+    if damage is some((overlay, width, shift)) {
+      description.add("{overlay.word} {width} {left + shift - width / 2};")
+    }
+
+    description.add(spaced(left, hairline) + spaced(right, 30))
+  }
+
+  middles = pages_in(description).map(page => (page.start + page.end) / 2)
+  for frame in scan(description).catalog.frames {
+    if frame.kind is :page {
+      expect middles.count(middle => frame.start <= middle < frame.end) <= 1
+    }
+  }
+}
+
 test "a wide gutter in the middle of a wide page doesn't cut it" {
   description = each(
     "gap 50; gutter 12 85; page 186; gap 50",
