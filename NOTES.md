@@ -23,6 +23,7 @@
 - A picture is seen at once if it differs from the film's rims by 8 levels. A fainter one is seen if it keeps to one side of them for long enough, which takes 35 steps at 2 levels, and is then doubtful. Anything else is blank film, and so is a speck of 1 or 2 steps. A page with more than 8 steps that differ by less than 24 levels is doubtful, and so is one with a band that looks blank, but averages 3 levels over 4 steps.
 - A measured width may be 6 steps outside 80 to 192 and still be a page, to allow for blur.
 - Two pages that could also be one wide page are doubtful, sometimes even with a gap of up to 5 steps between them, unless the recent pages were alike and under 100 steps wide.
+- A page is doubtful if it has a band of 4 steps with no print that's plain to see, and room for a page on either side of it. A joint, fog or noise there could hide a seam.
 - Overlapping pages that together are no wider than a page, and show no seam, are listed as one page.
 - Doubtful pieces with less than 64 steps of blank film between them are one stretch.
 - Where a doubtful stretch touches a page, its slice at that edge is 1 step wide, so that the picture shows 128 steps of the page.

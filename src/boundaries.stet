@@ -37,9 +37,7 @@ pub fn Lookahead.first_piece(self) -> Piece {
 
   var is_clear = true, farthest = end
   for rival in choices {
-    is_plausible = rival.cost < best.cost + safe_lead
-      or @may_be_split(end, rival.piece)
-      or @may_be_joined(end, rival.piece)
+    is_plausible = rival.cost < best.cost + safe_lead or @may_be_split(end, rival.piece)
     if not is_plausible { continue }
     match rival.piece {
       :page(other) if (@breaks[other].start - @breaks[end].start).abs() <= same_boundary_steps => {}
@@ -59,13 +57,6 @@ pub fn Lookahead.first_piece(self) -> Piece {
 fn Lookahead.may_be_split(self, end: Size, rival: Piece) -> Bool {
   :page(other) = rival else return false
   other > end and not (@widths.are_narrow() and @widths.is_very_odd(@breaks[other].start))
-}
-
-// Whether a page that ends at this break could be the rival's page and a second one. The recent
-// widths can't rule that out, since narrow pages may come at any time.
-fn Lookahead.may_be_joined(self, end: Size, rival: Piece) -> Bool {
-  :page(other) = rival else return false
-  @breaks[end].start - @breaks[other].end >= narrowest_page - width_error
 }
 
 // Returns the first firm break at or after this one. The last break is always firm.

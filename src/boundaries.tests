@@ -33,12 +33,6 @@ test "a boundary that could be in either of two places is doubtful, unless width
   expect seams([(90, 6)], 180, usual_width: 90).first_piece() == :page(1)
 }
 
-test "what could be two narrow pages isn't joined, on a hint from the widths" {
-  expect seams([(90, 6)], 180, usual_width: 180).first_piece() == :doubt(2)
-  expect seams([(each(74, 106), 6)], 180, usual_width: 180).first_piece() == :doubt(2)
-  expect seams([(each(73, 107), 6)], 180, usual_width: 180).first_piece() == :page(2)
-}
-
 test "what could be one wide page is only split at a certain break, or among narrow pages" {
   strength = each(7, firm, certain - 1)
   expect seams([(86, strength)], 172, usual_width: each(100, 120)).first_piece() == :doubt(2)

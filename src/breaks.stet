@@ -1,7 +1,7 @@
 // Finds the places where one page might end and the next begin. Some are false, such as a wide
 // gutter, and the planner chooses among them.
-import ./columns { Column, Look, blank_length }
-import ./rig { Polarity }
+import ./columns { Column, Look, blank_length, noise_range }
+import ./rig { Polarity, narrowest_page, width_error }
 
 // A seam is the unprinted band that the margins of two touching pages make. A narrower one is just
 // the gutter between two columns of print, and a wider one doesn't say where the boundary is.
@@ -70,6 +70,21 @@ pub fn find_breaks(columns: [Column], polarity: Polarity) -> List<Break> {
 
   breaks.push(Break { start: at, end: columns.size, strength: certain, murky_before: murky })
   breaks
+}
+
+// Whether what looks like one page could be two narrow ones. Their seam needn't be a break, since a
+// joint, fog or noise can hide it, but it would leave a band with no print that's plain to see.
+pub fn may_be_two_pages(page: [Column]) -> Bool {
+  side = narrowest_page - width_error - narrowest_seam / 2
+  middle = page.slice(side, page.size - side) else return false
+  noise = noise_range(page)
+  var band = 0
+  for column in middle {
+    band = if column.look is :print and column.spread > noise { 0 } else { band + 1 }
+    if band == narrowest_seam { return true }
+  }
+
+  false
 }
 
 fn run_length(columns: [Column], belongs: fn(Look) -> Bool) -> Size {

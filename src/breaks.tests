@@ -67,7 +67,8 @@ test "on film, a gap is certain, a seam is found and a joint is no break" {
 }
 
 test "breaks are in order, with some picture between them" (looks: List<Look>) {
-  columns = sketch("###") + looks.map(look => Column { look, contrast: 50, peak: 90 })
+  columns =
+    sketch("###") + looks.map(look => Column { look, contrast: 50, peak: 90, spread: 0, noise: 0 })
   breaks = find_breaks(columns, :positive)
   for i in 1..breaks.size { expect breaks[i - 1].end < breaks[i].start <= breaks[i].end }
   expect breaks.last()?.end == columns.size

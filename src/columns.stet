@@ -20,7 +20,8 @@ pub type Look =
   | print  // an uneven picture
 
 // `contrast` is how much brighter the picture is than the rims, and `peak` is the highest reading.
-pub data Column { look: Look, contrast: i16, peak: u8 }
+// `spread` is how far the picture's readings differ, and `noise` is how far the rims' do.
+pub data Column { look: Look, contrast: i16, peak: u8, spread: u8, noise: u8 }
 
 // Whether the picture's six sensors average less than 8 levels from the two on the rims.
 pub spec fn shows_nothing(reading: Reading) -> Bool {
@@ -45,7 +46,23 @@ pub inline fn classify(reading: Reading) -> Column {
     look: look_of(contrast.abs(), Int(high) - low),
     contrast: i16(contrast),
     peak: max(high, max(reading[0], reading[sensor_count - 1])),
+    spread: high - low,
+    noise: rim_noise(reading[0], reading[sensor_count - 1]),
   }
+}
+
+// Both rims get the same light, so only noise sets them apart. A saturated one hides half of it.
+inline fn rim_noise(first: u8, second: u8) -> u8 {
+  low = min(first, second)
+  high = max(first, second)
+  if low == 0 or high == 255 { (high - low).saturating_mul(2) } else { high - low }
+}
+
+// Returns how far apart noise alone could put two readings on this film. That's somewhat further
+// than the rims have happened to show.
+pub fn noise_range(columns: [Column]) -> Int {
+  shown = Int(columns.max_by(column => column.noise)?.noise else 0)
+  shown + shown / 4
 }
 
 // Adds up how much brighter than the rims each of the picture's sensors is.

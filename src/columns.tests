@@ -4,9 +4,15 @@ test "a reading is judged against its rims" {
   expect classify([200, 203, 198, 200, 199, 202, 197, 201]).look == :empty
   expect classify([200, 190, 180, 185, 185, 190, 180, 200]).look == :faint
   expect classify([200, 41, 39, 40, 43, 38, 39, 200])
-    == Column { look: :paper, contrast: -160, peak: 200 }
+    == Column { look: :paper, contrast: -160, peak: 200, spread: 5, noise: 0 }
   expect classify([40, 100, 180, 140, 120, 160, 140, 40])
-    == Column { look: :print, contrast: 100, peak: 180 }
+    == Column { look: :print, contrast: 100, peak: 180, spread: 80, noise: 0 }
+}
+
+test "the noise's range is judged from the rims, even if they're saturated" {
+  expect noise_range(columns_of("negative 220 40 0; page 150")) == 0
+  stock = each("negative 220 40", "negative 255 40", "positive 220 0")
+  expect 16 <= noise_range(columns_of("{stock} 8; page 150")) <= 20
 }
 
 test "a leader is empty, whether it's clear, black or taped" {

@@ -1,6 +1,6 @@
 // Decides what the next stretch of film is: blank, a page or doubtful.
 import ./boundaries { Lookahead }
-import ./breaks { certain, find_breaks }
+import ./breaks { certain, find_breaks, may_be_two_pages }
 import ./columns { Column, blank_length, has_picture_at, leading_polarity }
 import ./haze
 import ./rig { PageWidth, Polarity, overlap_stride, sensor_lead }
@@ -47,7 +47,7 @@ pub fn Planner.next(edit self, ahead: [Column]) -> Verdict {
     last = breaks.size - 1
     is_open = ahead.size == sensor_lead and breaks[last].start + certain > picture.size
     lookahead = Lookahead { breaks, is_open, widths: @widths }
-    match @first_piece(lookahead) {
+    match @first_piece(picture, lookahead) {
       :doubt(end) if is_open and end == last => {
         // Stop well short, since a break at the very end of the lookahead wouldn't have been found.
         @behind = :unfinished_doubt
@@ -71,10 +71,14 @@ pub fn Planner.next(edit self, ahead: [Column]) -> Verdict {
   :blank(blank)
 }
 
-fn Planner.first_piece(self, lookahead: Lookahead) -> boundaries.Piece {
-  if @behind is :unfinished_doubt {
-    :doubt(lookahead.firm_break_from(1))
-  } else {
-    lookahead.first_piece()
+fn Planner.first_piece(self, picture: [Column], lookahead: Lookahead) -> boundaries.Piece {
+  if @behind is :unfinished_doubt { return :doubt(lookahead.firm_break_from(1)) }
+
+  // The recent widths can't rule out two narrow pages, since those may come at any time.
+  piece = lookahead.first_piece()
+  if piece is :page(end) and may_be_two_pages(picture[..lookahead.breaks[end].start]) {
+    return :doubt(lookahead.firm_break_from(end))
   }
+
+  piece
 }

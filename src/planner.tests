@@ -1,4 +1,4 @@
-import ./films { columns_of }
+import ./films { columns_of, sketch }
 
 // Plans a whole reel, and sums it up with a word for each page and each run of doubt or blank film.
 // A page's word is its width, to the nearest 10.
@@ -37,13 +37,26 @@ test "after pages of all widths, two narrow ones that touch aren't taken for one
 }
 
 test "a splice or a gutter doesn't split a page" {
-  mark = each("splice 30 70", "gutter 7 60")
+  mark = each("splice 30 50", "gutter 7 60")
   expect plan("page 170; gap 10; {mark}; page 170; gap 10") == "170 - 170 -"
 }
 
 test "a gutter with room for a page on each side reads like a seam, so both are doubtful" {
   picture = each("gutter 7 80; page 170", "page 83; page 87", "page 83; gap 1; page 86")
   expect plan("page 170; gap 10; {picture}; gap 10") == "170 - ? -"
+}
+
+test "a joint with room for a page on each side may hide a seam, so it's doubtful" {
+  picture = each("page 170", "page 85; page 85")
+  expect plan("page 170; gap 10; splice 30 70; {picture}; gap 10") == "170 - ? -"
+}
+
+test "what could be two narrow pages isn't joined, on a hint from the widths" {
+  band = each("____", "....", "~~~~", "_.._")
+  middle = each(73, 74, 90, 106, 107)
+  var planner = Planner { widths: Widths { usual: 180, variation: 0 } }
+  verdict = planner.next(sketch("#".repeat(middle - 2) + band + "#".repeat(178 - middle)))
+  expect verdict == if 74 <= middle <= 106 { :doubt(180) } else { :page(180, :positive) }
 }
 
 test "the polarity may change at a splice" {
