@@ -82,6 +82,13 @@ test "the polarity and the lamp follow the film across a splice" {
     == [(Polarity.negative, 120), (Polarity.positive, 200)]
 }
 
+test "a fogged page after a splice isn't given the polarity of the page before" {
+  outcome =
+    scan("negative; page 140; gap 10; splice 20; gap 10; positive; gap 10; fog 140; page 140")
+  expect outcome.catalog.frames.map(frame => frame.polarity)
+    == [:negative, :positive, :positive, :positive]
+}
+
 test "overlapping pages are covered and flagged" {
   outcome = scan("gap 10; page 140; overlap 30; page 140; gap 20; page 100; gap 10")
   expect positions(outcome) == [40, 103, 166, 229, 330]
