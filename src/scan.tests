@@ -425,6 +425,29 @@ test "a short haze is seen if it goes on from a faint picture" {
   expect pages_in(description).all(page => page.is_flagged_in(frames))
 }
 
+type FairRange = Int where 48 <= it <= 215
+type PictureWidth = Int where 30 <= it <= 400
+
+test "every frame on a page has that page's polarity, whatever film is spliced beside it" (
+  lengths: List<(Polarity, FairRange, LightNoise, PictureWidth, Bool, u8)>,
+) {
+  var description = ""
+  for (polarity, range, noise, width, is_fogged, gap) in lengths {
+    description.add("{polarity.name} {40 + range} 40 {noise}; gap 4;")
+    if is_fogged { description.add("fog {width};") }
+    description.add("page {width}; gap {4 + gap / 4}; splice 40; gap 20;")
+  }
+
+  frames = scan(description).catalog.frames
+  for page in pages_in(description) {
+    for frame in frames {
+      if page.start - 1 <= frame.start and frame.end <= page.end + 1 {
+        expect frame.polarity == page.polarity
+      }
+    }
+  }
+}
+
 // Marks of any size, in any order, make reels that `invent` never would.
 table Line | word: Str {
   page     | "page"
