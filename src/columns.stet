@@ -13,6 +13,9 @@ const firm_contrast = 24
 pub const widest_speck = 2
 const speck_clearance = 3
 
+// Noise is averaged over this many more columns on either side, since one or two say little.
+const noise_margin = 16
+
 pub type Look =
   | empty  // like the rims
   | faint  // there's something, but too little to judge
@@ -79,8 +82,29 @@ inline fn look_of(strength: Int, spread: Int) -> Look {
 }
 
 // Paper is lighter than its surroundings, so it's brighter than the rims only on a positive.
-pub fn polarity_of(columns: [Column]) -> Polarity {
-  if columns.sum(column => Int(column.contrast)) > 0 { :positive } else { :negative }
+fn polarity_of(columns: [Column]) -> Polarity {
+  if total_contrast(columns) > 0 { :positive } else { :negative }
+}
+
+fn total_contrast(columns: [Column]) -> Int { columns.sum(column => Int(column.contrast)) }
+
+// Decides the polarity of the columns from `start` up to `end`. It looks only as far beyond them as
+// it takes to see more than noise, since a bolder page on another kind of film may be near.
+pub fn polarity_between(columns: [Column], start: Int, end: Int) -> Polarity {
+  for reach in 0..columns.size by 8 {
+    near = around(columns, start, end, reach)
+
+    // Noise adds up as the square root of the number of columns, and seldom gets this far.
+    sample = around(columns, start, end, reach + noise_margin)
+    by_chance = 3 * sample.sum(column => Int(column.noise)) * near.size.isqrt() / sample.size
+    if total_contrast(near).abs() > by_chance { return polarity_of(near) }
+  }
+
+  polarity_of(columns)
+}
+
+fn around(columns: [Column], start: Int, end: Int, reach: Int) -> [Column] {
+  columns[max(start - reach, 0)..min(end + reach, columns.size)]
 }
 
 // Decides the polarity of the picture that these columns start with. It looks no further than the

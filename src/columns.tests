@@ -29,6 +29,13 @@ test "the polarity is that of the first page" {
   expect leading_polarity(columns_of(positive)) == :positive
 }
 
+test "blank film takes the polarity of the nearest picture, however noisy it is" {
+  noise = each(0, 3, 14)
+  columns = columns_of("positive 220 40 {noise}; page 30; gap 100; negative; gap 50; page 80")
+  start = each(32..64)
+  expect polarity_between(columns, start, start + each(1, 32)) == :positive
+}
+
 test "faint film and the other polarity are murky" {
   expect sketch(".~_#").map(column => column.is_murky(:positive)) == [false, true, false, false]
   expect sketch(".~_#").map(column => column.is_murky(:negative)) == [false, true, true, true]

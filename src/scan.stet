@@ -1,6 +1,6 @@
 // Runs a reel through the machine, and captures what's on it.
 import ./catalog { Catalog, Frame, Kind }
-import ./columns { polarity_of }
+import ./columns { polarity_between }
 import ./coverage { misses_nothing }
 import ./drive { Drive, Fault, follows_encoder, follows_targets, open_glass }
 import ./exposure { lamp_for }
@@ -191,8 +191,10 @@ fn Run.cover(edit self, length: planner.Length) {
 
     // A page may be anywhere in the picture, so all of it is metered.
     @read_sensors()
-    view = @track.between(position - view_width / 2, position + view_width / 2)
-    @capture(:doubtful, width, polarity_of(view), lamp_for(view))
+    view_start = max(position - view_width / 2, 0)
+    view = @track.between(view_start, position + view_width / 2)
+    offset = @catalog.done - view_start
+    @capture(:doubtful, width, polarity_between(view, offset, offset + width), lamp_for(view))
     left -= width
   }
 }

@@ -425,6 +425,11 @@ test "a short haze is seen if it goes on from a faint picture" {
   expect pages_in(description).all(page => page.is_flagged_in(frames))
 }
 
+test "a faint scrap beside a joint keeps its own polarity" {
+  description = "negative; gap {each(2365, 2749)}; page 77; gap 11; splice 40; gap 20; positive 88 40 4; gap 4; fog 37; page 37"
+  expect scan(description).catalog.frames.last()?.polarity == :positive
+}
+
 type FairRange = Int where 48 <= it <= 215
 type PictureWidth = Int where 30 <= it <= 400
 
