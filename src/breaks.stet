@@ -75,11 +75,12 @@ pub fn find_breaks(columns: [Column], polarity: Polarity) -> List<Break> {
 // Whether what looks like one page could be two narrow ones. Their seam needn't be a break, since a
 // joint, fog or noise can hide it, but it would leave a band with no print that's plain to see.
 pub fn may_be_two_pages(page: [Column]) -> Bool {
+  if page.size < 2 * narrowest_page - width_error { return false }
+
   side = narrowest_page - width_error - narrowest_seam / 2
-  middle = page.slice(side, page.size - side) else return false
   noise = noise_range(page)
   var band = 0
-  for column in middle {
+  for column in page[side..page.size - side] {
     band = if column.look is :print and column.spread > noise { 0 } else { band + 1 }
     if band == narrowest_seam { return true }
   }

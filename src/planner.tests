@@ -51,6 +51,10 @@ test "a joint with room for a page on each side may hide a seam, so it's doubtfu
   expect plan("page 170; gap 10; splice 30 70; {picture}; gap 10") == "170 - ? -"
 }
 
+test "a page that's too narrow to be two is found, even with a joint in its middle" {
+  expect plan("gap 10; splice 30 60; page 150; gap 10") == "- 150 -"
+}
+
 test "what could be two narrow pages isn't joined, on a hint from the widths" {
   band = each("____", "....", "~~~~", "_.._")
   middle = each(73, 74, 90, 106, 107)
