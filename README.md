@@ -65,7 +65,7 @@ These hold for any reel, and whatever the motor, the sensors and the glass answe
   Nothing is proved of a page that sticks out further in another way, such as over film that looked blank.
 - Every step of film that the scan went past is between some frame's start and end, unless the sensors saw nothing at that step or at one of the next two. "Nothing" is a picture that's less than 8 levels from the rims. This is proved of the sensors' own readings, each at its position. Finding a fainter picture is only tested.
 - A scan that ends with no fault has dealt with every reading, and got no more with the sensors 640 steps further on. That's the whole reel if the sensors hold nothing back, which is proved of the simulator's.
-- The lamp is as bright as it can be without burning out any reading that it's given.
+- The lamp that's chosen for a set of readings burns out none of them, and is as bright as it can be, up to 800%. That the machine's lamp is then set to it is only tested.
 
 The proofs stop at the catalog, before it's printed. They don't say that a scan ends, or that it ends without a fault or a panic.
 
@@ -75,16 +75,20 @@ The proofs stop at the catalog, before it's printed. They don't say that a scan 
 
 ## What's only tested
 - **Judging the film.** That covers faint pictures, the polarity, the boundaries, and which readings set the lamp. The dynamic program's least costs are compared with trying every layout, and whole scans with the reels' descriptions:
-  - On ordinary film, every undamaged page is found or flagged, and is whole in a picture, even if pages touch.
+  - On ordinary film, every undamaged page is found or flagged, and is whole in a picture, even if pages touch. So is a page with a gutter that has gaps beside it, on a reel of pages 100 steps wide or more.
+  - Two narrow pages that touch aren't listed as one, with noise of up to 15 and a splice, fog or a gutter on their seam.
+  - A frame on a page has that page's polarity, even if it's doubtful and another kind of film is in its picture. That's on film with at least 48 levels between clear and dense, and noise of up to 4.
   - On film with as little as 24 levels between clear and dense, and noise of up to 4, no page is passed over or cut, with or without fog.
 - **How little it reverses.** It doesn't without splices, and it takes back at most 6 steps for each splice.
 - That a working machine gets to the end of the reel, the printing of the list, and the rest of the simulator.
 
-On a million invented pages, 93.6% were found to within 12 steps, and 6.2% were flagged, mostly for fog, overlaps or width. The other 0.23% got wrong edges with no flag, mostly where two overlapping pages fit in one picture. 22 pages of ordinary width weren't whole in any picture. Nearly all of those had a false boundary next to a hidden one, such as a wide gutter beside an overlap.
+On a million invented pages, 93.2% were found to within 12 steps, and 6.5% were flagged, mostly for fog, overlaps or width. The other 0.23% got wrong edges with no flag, mostly where two overlapping pages fit in one picture. 20 pages of ordinary width weren't whole in any picture. Nearly all of those had a false boundary next to a hidden one, such as a wide gutter beside an overlap.
 
 That scan took about 5 seconds and 140 MB. A real reel has about a thousand pages.
 
-Thin film is harder than the tests show. Of 1.8 million pages with 45 to 90 levels between clear and dense, many of them fogged, 13 got wrong edges and 2 of those were cut, mostly at a band of fog a few steps wide. With 16 levels, and fog near half of the pages, 2% were passed over.
+Thin film is harder than the tests show. Of a million pages with 45 to 90 levels between clear and dense, and a band of fog up to 30 steps wide on 30% of them, 47 got wrong edges or were only partly flagged, and 2 were cut. With fog on half of the pages, a few in 100,000 were passed over at 16 levels, and 1.4% at 8.
+
+With noise of 7 or more, most pages are flagged, and an edge that isn't may be 25 steps out.
 
 ## The code
 `rig` declares the machine. `reel`, `optics`, `simulator` and `invent` simulate it, and the finder sees none of them. Readings go through `columns` and `haze` into `track`, and on through `breaks`, `boundaries` and `planner`. `scan` acts on the verdicts, through `drive` and `exposure`, and records them in `catalog`. `coverage` is only for proofs.
