@@ -1,23 +1,17 @@
 # Notes
 
 ## Open questions
-- SPEC.md doesn't say where the simulated film comes from. Here it's a text file that describes a reel, and the finder sees that reel only through the sensors.
-- SPEC.md gives no sizes. Here a motor step is 0.2 mm, the camera sees 256 steps, and a page is 80 to 192 steps wide. Anything narrower or wider is still captured, as a doubtful stretch, unless it reads like pages. A foldout with a wide gutter may be listed as two pages, and a scrap that touches a page as a part of it, with no flag.
-- Does a very short doubtful stretch need more than one capture? Here one of up to 64 steps gets a single flagged capture, which already shows at least 96 steps on either side of it.
-- How much doubt is worth how much risk? The sensors can't tell a wide gutter from the seam between two touching pages. So a run of pages may be cut at a gutter with no flag, if its real boundary is hidden or weaker. Flagging every seam would stop that, but would flag all pages that touch. A splice's joint inside a wide gutter reads like a gap, and cuts a page too.
-- Should two overlapping pages that fit in one picture be flagged? They show no seam, so here they're listed as one page, as 0.2% of an invented reel's are. Both are whole in the picture.
-- Should fog be flagged even where no picture shows through it? Here it isn't, since it then reads just like tape or a change of film. So a fogged page can still be passed over on film with under about 24 levels between clear and dense.
-- Is a wide page with a wide gutter near its middle worth a flag? It reads just like two narrow pages that touch, so here both are flagged, unless the recent pages were alike and under 100 steps wide. On such a reel, the wide page is cut in two with no flag. Stopping that would flag every two of its pages that touch.
-- Does rule 3 cover a page that's mostly outside a doubtful stretch? Here a stretch's pictures reach 96 steps beyond it, or 128 where it touches a page. To show every page that has a single step in it, they'd have to reach 191, with more captures over its neighbors.
+None. The owner has settled the earlier ones as the program stands, and README.md gives those limits.
 
 ## Rules that must always hold
-1. Frame positions strictly increase.
-2. No captured frame is numbered twice, and every capture is in the list.
-3. A stretch with unclear boundaries is flagged, and is covered by captures that overlap enough for any page in it to be whole in one of them.
-4. The film never moves while the glass is closed.
+1. The positions of a list's rows strictly increase, however many retakes and faults there have been.
+2. Each picture's number is in the list exactly once, as a row or retired, however many retakes and faults there have been.
+3. A stretch with unclear boundaries is flagged, and is covered by overlapping captures. They reach 96 steps beyond it, or 128 where it touches a page. A page of up to 192 steps that lies within that reach is whole in one of them.
+4. The film never moves while the glass is closed, in a scan or a retake.
 5. A picture is taken only with the film flat under the glass, and stopped at the position that's listed.
-6. No page is passed over: film goes uncaptured only where the sensors saw nothing on it.
-7. The film reverses only to take back an overrun of the motor.
+6. A scan passes over no page: film goes uncaptured only where the sensors saw nothing on it. A retake goes by the corrections instead, whatever the sensors see.
+7. The film reverses only to take back an overrun of the motor, in a scan or a retake.
+8. A row leaves the list only when every page of its group is whole in a new picture.
 
 ## Other rules
 - The polarity is decided for each frame, since a splice may join negative film to positive. A doubtful frame has that of its own slice, or of the nearest picture if the slice shows no more than noise.
@@ -30,3 +24,8 @@
 - The lamp brings the brightest reading to 240 of 255, and goes up to 800%. It's metered on the page, or in doubt on the whole picture.
 - The film is jammed if 16 moves don't get it to where it should be. A stuck glass isn't tried again.
 - The camera is simulated, so no image files are written.
+- A retake takes a list as malformed unless `scan` or `retake` could have printed it like that. Each row is centered and at most 256 steps wide, and the doubtful lines, the retired runs and the summary's counts agree with the rows. Lines may end in CR LF, and the last needs no line end.
+- A group's page "is a `retaken` row" if one has the same START and END. A group that's done still has its lines checked, but isn't checked against the rows or the other groups.
+- The film between two rows that don't touch belongs to neither. It needs no page or blank, and it ends a run of uncovered steps.
+- A blank may overlap a page, lie outside its group's rows or go past the reel's end.
+- A retake winds no further than its last page. If the glass sticks after a picture, that picture counts, and the exit code is 1 even if it was the last.

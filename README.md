@@ -52,6 +52,17 @@ The exit code is 0 for a finished scan, even with doubtful stretches. It's 1 if 
 
 A splice, fog or a gutter takes up no film. It lies on what follows, starting OFFSET steps on. `#` begins a comment.
 
+## Limits
+- The film is a text file that describes a reel, and the finder sees it only through the sensors.
+- A motor step is 0.2 mm, the camera sees 256 steps, and a page is 80 to 192 steps wide. Anything narrower or wider is still captured, as a doubtful stretch, unless it reads like pages. A foldout with a wide gutter may be listed as two pages, and a scrap that touches a page as a part of it, with no flag.
+- A doubtful stretch of up to 64 steps gets a single capture, which shows at least 96 steps on either side of it.
+- A stretch's pictures reach 96 steps beyond it, or 128 where it touches a page. A page that sticks out further may be whole in none of them.
+- The sensors can't tell a wide gutter from the seam between two touching pages. So a run of pages may be cut at a gutter with no flag, if its real boundary is hidden or weaker. A splice's joint inside a wide gutter reads like a gap, and cuts a page too.
+- A wide page with a wide gutter near its middle reads just like two narrow pages that touch. Both are flagged, unless the recent pages were alike and under 100 steps wide. On such a reel, the wide page is cut in two with no flag.
+- A reel of touching pages up to about 100 steps wide can be flagged whole.
+- Two overlapping pages that fit in one picture show no seam, so they're listed as one page, as 0.2% of an invented reel's are. Both are whole in the picture.
+- Fog isn't flagged where no picture shows through it, since it then reads just like tape or a change of film. So a fogged page can be passed over on film with under about 24 levels between clear and dense.
+
 ## What's proved
 These hold for any reel, and whatever the motor, the sensors and the glass answer.
 - The film never moves unless the glass has reported that it's open. A picture is taken only with the glass closed, and is labeled with the encoder's latest position.
