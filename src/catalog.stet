@@ -1,7 +1,7 @@
 // The record of what has been captured. It accounts for the film in order, a stretch at a time.
 import ./rig { Lamp, Polarity, overlap_stride, view_width, widest_page }
 
-pub type Kind = page | doubtful
+pub type Kind = page | doubtful | retaken
 
 // A capture at `position`, which stands for the film from `start` up to `end`. That's a whole page,
 // or else one slice of a doubtful stretch.
@@ -45,7 +45,11 @@ spec fn meet_safely(first: Frame, second: Frame) -> Bool {
 }
 
 pub spec fn fits(kind: Kind, width: Int) -> Bool {
-  if kind is :page { 74 <= width <= 198 } else { 1 <= width <= overlap_stride }
+  match kind {
+    :page => 74 <= width <= 198
+    :doubtful => 1 <= width <= overlap_stride
+    :retaken => false  // A scan makes none.
+  }
 }
 
 // Whether all the film from `start` up to `end` is in the frame's picture.
@@ -96,7 +100,6 @@ pub fn Catalog.add(edit self, kind: Kind, width: Size, polarity: Polarity, lamp:
   @done += width
 }
 
-// Joins the doubtful frames that follow one another with no film between them.
 pub fn Catalog.doubtful_stretches(self) -> List<Stretch> {
   // Every doubtful frame is reported.
   claim every frame in @frames {
@@ -107,9 +110,14 @@ pub fn Catalog.doubtful_stretches(self) -> List<Stretch> {
 
   claim every stretch in result { is_covered(stretch, @frames) }
 
+  stretches_in(@frames)
+}
+
+// Joins the doubtful frames that follow one another with no film between them.
+pub fn stretches_in(frames: [Frame]) -> List<Stretch> {
   var stretches = List<Stretch>()
-  for frame in @frames {
-    if frame.kind is :page { continue }
+  for frame in frames {
+    if frame.kind is not :doubtful { continue }
     if edit stretches.last() is some(open)
         and open.last == frame.number - 1
         and open.end == frame.start {

@@ -39,7 +39,7 @@ fn run_scan(path: Path?) -> u8 {
   }
 
   outcome = with Machine = Simulator.new(film) { scan.scan_reel() }
-  io.with_stdout(add => report.write(outcome, add)) catch e { return report_lost_output(e) }
+  io.with_stdout(add => report.write_scan(outcome, add)) catch e { return report_lost_output(e) }
   fault = outcome.fault else return 0
   io.report(1, "framefinder: {fault.message}, so the list is incomplete")
 }

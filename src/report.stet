@@ -1,10 +1,26 @@
-// Writes the position list: a table with tabs between its fields, and then the doubtful stretches
-// and a summary, on lines that begin with #.
-import io
+// Writes the position list: a table with tabs between its fields, and then the doubtful stretches,
+// the retired numbers and a summary, on lines that begin with #. `add` gets one line at a time.
+import ./catalog { Frame, Stretch, stretches_in }
+import ./listing { Incomplete, Listing }
 import ./scan { Outcome }
+import ./spans { Span }
 
-pub fn write(outcome: Outcome, add: fn([u8]) fails io.Error) {
-  frames = outcome.catalog.frames
+pub fn write_scan<E>(outcome: Outcome, add: fn([u8]) fails E) {
+  catalog = outcome.catalog
+  write_rows(catalog.frames, add)
+  write_notes(catalog.frames, catalog.doubtful_stretches(), [], outcome.steps_reversed, add)
+  if outcome.fault is some(fault) {
+    write_incomplete(Incomplete { from: catalog.done, fault }, add)
+  }
+}
+
+pub fn write_listing<E>(list: Listing, steps_reversed: Int, add: fn([u8]) fails E) {
+  write_rows(list.rows, add)
+  write_notes(list.rows, stretches_in(list.rows), list.retired(), steps_reversed, add)
+  if list.incomplete is some(incomplete) { write_incomplete(incomplete, add) }
+}
+
+fn write_rows<E>(frames: [Frame], add: fn([u8]) fails E) {
   add("frame\tposition\tstart\tend\tfilm\tlamp\tkind\n")
   var line = ""
   for frame in frames {
@@ -13,23 +29,32 @@ pub fn write(outcome: Outcome, add: fn([u8]) fails io.Error) {
     line.add("{frame.polarity.name}\t{frame.lamp}\t{frame.kind.name}\n")
     add(line)
   }
+}
 
-  stretches = outcome.catalog.doubtful_stretches()
+fn write_notes<E>(
+  frames: [Frame],
+  stretches: [Stretch],
+  retired: [Span],
+  steps_reversed: Int,
+  add: fn([u8]) fails E,
+) {
   for stretch in stretches {
-    numbers = if stretch.first == stretch.last {
-      "frame {stretch.first}"
-    } else {
-      "frames {stretch.first} to {stretch.last}"
-    }
-
+    numbers = frame_numbers(stretch.first, stretch.last)
     add("# doubtful from {stretch.start} to {stretch.end}: {numbers}\n")
   }
 
-  pages = frames.count(frame => frame.kind is :page).with_noun("page", "pages")
+  for run in retired { add("# retired: {frame_numbers(run.start, run.end - 1)}\n") }
+
+  pages = frames.count(frame => frame.kind is :page | :retaken).with_noun("page", "pages")
   doubts = stretches.size.with_noun("doubtful stretch", "doubtful stretches")
-  reversed = outcome.steps_reversed.with_noun("step", "steps")
+  reversed = steps_reversed.with_noun("step", "steps")
   add("# {pages}, {doubts}, {reversed} reversed\n")
-  if outcome.fault is some(fault) {
-    add("# incomplete from {outcome.catalog.done}: {fault.message}\n")
-  }
+}
+
+fn frame_numbers(first: Int, last: Int) -> Text {
+  if first == last { "frame {first}" } else { "frames {first} to {last}" }
+}
+
+fn write_incomplete<E>(incomplete: Incomplete, add: fn([u8]) fails E) {
+  add("# incomplete from {incomplete.from}: {incomplete.fault.message}\n")
 }
