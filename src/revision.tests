@@ -1,0 +1,106 @@
+import ./catalog { Kind }
+
+fn row(number: Int, start: Int, end: Int, kind: Kind) -> Frame {
+  Frame { number, position: (start + end) / 2, start, end, kind, polarity: :negative, lamp: 100 }
+}
+
+// Frames 6 and 9 are retired. The positions are 50, 230, 290, 370, 550, 720 and 790.
+fn sample() -> Listing {
+  rows = [
+    row(1, 0, 100, :page),
+    row(2, 200, 260, :doubtful),
+    row(3, 260, 320, :doubtful),
+    row(4, 320, 420, :page),
+    row(8, 500, 600, :retaken),
+    row(5, 700, 740, :doubtful),
+    row(7, 770, 810, :doubtful),
+  ]
+
+  Listing(rows, 9, none)
+}
+
+// Takes corrections that have semicolons between their lines.
+fn revise(fixes: Str, list: Listing = sample()) -> Revision {
+  Revision(list, corrections.parse(fixes.replace(";", "\n"), 2000))
+}
+
+fn refusal_of(fixes: Str, list: Listing = sample()) -> Text {
+  _ = revise(fixes, list) catch e { return "{e}" }
+  "accepted"
+}
+
+test "the pages are put in order of position, whatever the order of the lines" {
+  revision = revise("replace 8 5; page 500 756; page 590 610; replace 1 1; page 0 100")
+  expect revision.pages.map(page => page.position()) == [50, 600, 628]
+}
+
+test "a group is skipped if both its frames are retired and each page is a retaken row" {
+  done = each("replace 6 9; page 500 600", "replace 9 6; blank 0 1", "replace 6 6; blank 0 1")
+  expect revise(done).replacements.is_empty()
+}
+
+test refusal_of {
+  "replace 6 6; page 500 601"                          => "line 1: frame 6 isn't a row"
+  "replace 6 6; page 500 600; page 0 100"              => "line 1: frame 6 isn't a row"
+  "replace 8 9; page 500 600"                          => "line 1: frame 9 isn't a row"
+  "replace 10 10; blank 0 1"                           => "line 1: frame 10 isn't a row"
+  "replace 0 0; blank 0 1"                             => "line 1: frame 0 isn't a row"
+  "replace 5 8; blank 0 999"                           => "line 1: frame 8 is above frame 5 in the list"
+  "replace 1 2; blank 0 999"                           => "line 1: the group has only part of a doubtful stretch"
+  "replace 3 4; blank 0 999"                           => "line 1: the group has only part of a doubtful stretch"
+  "replace 5 5; blank 0 999"                           => "accepted"
+  "replace 4 8; blank 0 999; replace 1 4; blank 0 999" => "line 1: frame 4 is also in the group at line 3"
+}
+
+test "a new position has to be strictly between the rows on either side" {
+  (page, reason) = each(
+    ("290 291", "line 3: position 290 isn't after that of frame 3"),
+    ("291 292", "accepted"),
+    ("549 550", "accepted"),
+    ("550 551", "line 3: position 550 isn't before that of frame 8"),
+  )
+
+  // It makes no difference if those rows are to be replaced too.
+  others = each("", "replace 2 3; blank 0 999; replace 8 8; blank 0 999")
+  expect refusal_of("replace 4 4; blank 0 999; page {page}; {others}") == reason
+}
+
+test "new positions differ, and keep their groups' order" {
+  expect refusal_of("replace 1 1; page 0 100; page 1 99")
+    == "line 3: position 50 isn't after that of the page at line 2"
+
+  (start, reason) = each(
+    (449, "line 2: position 449 isn't after that of the page at line 6"),
+    (450, "line 2: position 450 isn't after that of the page at line 6"),
+    (451, "accepted"),
+  )
+
+  later = "replace 8 8; page {start} {start + 1}; blank 0 999"
+  expect refusal_of("{later}; replace 4 4; blank 0 999; page 400 500") == reason
+}
+
+test "74 steps of a group's rows can't be left out" {
+  (fixes, reason) = each(
+    ("replace 1 1; page 0 27", "accepted"),
+    ("replace 1 1; page 0 26", "line 1: no page or blank covers the 74 steps from 26"),
+    ("replace 2 4; page 200 280; blank 353 420", "accepted"),
+    (
+      "replace 2 4; page 200 280; blank 354 420",
+      "line 1: no page or blank covers the 74 steps from 280",
+    ),
+    ("replace 5 7; blank 0 1", "accepted"),  // The film between two rows belongs to neither.
+    (
+      "replace 1 1; blank 0 999; replace 4 4; blank 0 1",
+      "line 3: no page or blank covers the 100 steps from 320",
+    ),
+  )
+
+  expect refusal_of(fixes) == reason
+}
+
+test "the frame numbers can't overflow" {
+  list = Listing([row(1, 0, 100, :page)], Int.max_value() - 2, none)
+  expect refusal_of("replace 1 1; page 0 50", list) == "accepted"
+  expect refusal_of("replace 1 1; page 0 50; page 50 100", list)
+    == "line 3: there's no frame number left for this page"
+}
