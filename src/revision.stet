@@ -1,4 +1,4 @@
-// Checks the corrections against the list, and works out what a retake has to do.
+// Checks the corrections against the list, and revises the list by the pictures that were taken.
 import ./catalog { Frame }
 import ./corrections { Group, Page }
 import ./listing { Listing }
@@ -31,6 +31,24 @@ pub fn Revision.new(take list: Listing, groups: [Group]) -> Revision {
   }
 
   revision
+}
+
+// `taken` has a frame for each of the first pages, and for all of them unless the machine failed.
+pub fn Revision.revised_list(self, taken: [Frame]) -> Listing {
+  var rows = List<Frame>(), next = 0
+  for replacement in @replacements {
+    if not replacement.is_finished(taken.size) { continue }
+    rows.extend(@list.rows[next..replacement.rows.start])
+    for at in replacement.first_page..replacement.end_page { rows.push(taken[at]) }
+    next = replacement.rows.end
+  }
+
+  rows.extend(@list.rows[next..])
+  Listing(rows, @list.highest + taken.size, @list.incomplete)
+}
+
+fn Replacement.is_finished(self, pictures: Int) -> Bool {
+  @end_page <= pictures or @first_page == @end_page
 }
 
 // Returns the groups that aren't done, in the list's order.

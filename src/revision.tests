@@ -104,3 +104,19 @@ test "the frame numbers can't overflow" {
   expect refusal_of("replace 1 1; page 0 50; page 50 100", list)
     == "line 3: there's no frame number left for this page"
 }
+
+test "a group replaces its rows once it has all its pictures, and at once if it needs none" {
+  fixes =
+    "replace 1 1; page 0 100; replace 4 8; page 320 420; page 500 600; replace 7 7; blank 0 999"
+  taken = [row(10, 0, 100, :retaken), row(11, 320, 420, :retaken), row(12, 500, 600, :retaken)]
+  count = each(0..=3)
+  numbers: List<List<Int>> = [
+    [1, 2, 3, 4, 8, 5],
+    [10, 2, 3, 4, 8, 5],
+    [10, 2, 3, 4, 8, 5],
+    [10, 2, 3, 11, 12, 5],
+  ]
+  list = revise(fixes).revised_list(taken[..count])
+  expect list.rows.map(frame => frame.number) == numbers[count]
+  expect list.highest == 9 + count
+}
