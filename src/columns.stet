@@ -82,7 +82,7 @@ inline fn look_of(strength: Int, spread: Int) -> Look {
 }
 
 // Paper is lighter than its surroundings, so it's brighter than the rims only on a positive.
-fn polarity_of(columns: [Column]) -> Polarity {
+pub fn polarity_of(columns: [Column]) -> Polarity {
   if total_contrast(columns) > 0 { :positive } else { :negative }
 }
 

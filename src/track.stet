@@ -58,6 +58,9 @@ fn mark_faint(edit columns: [Column], count: Size) {
   }
 }
 
+// The first position that the sensors haven't read.
+pub fn Track.end(self) -> Int { @first + @columns.size }
+
 // Leaves out the positions that are beyond either end of the reel.
 pub fn Track.between(self, start: Int, end: Int) -> [Column] {
   proved require @first <= max(start, 0) <= min(end, @seen.size)
