@@ -1,9 +1,14 @@
-// The command. It puts a reel on the simulated machine, scans it and prints the position list.
+// The command. It puts a reel on the simulated machine, scans it or retakes some of its pages, and
+// prints the position list.
 import cli
 import io
+import ./corrections
 import ./invent
+import ./readback
 import ./reel
 import ./report
+import ./retake
+import ./revision { Revision }
 import ./rig { Machine }
 import ./scan
 import ./simulator { Simulator }
@@ -11,7 +16,9 @@ import ./simulator { Simulator }
 // Finds the pages on simulated microfilm, and stops each one under the camera.
 type Command =
   | scan(reel: cli.File?)  // scan the reel that a file or standard input describes
-  | invent(Invention)      // print the description of a made-up reel
+  // retake pages from their true edges
+  | retake(reel: cli.File, list: cli.File, corrections: cli.File)
+  | invent(Invention)  // print the description of a made-up reel
 
 data Invention {
   pages: u32 = 1000,  // how many pages it has
@@ -25,6 +32,7 @@ fn main() -> u8 {
   command = cli.read<Command>("framefinder") catch e { return cli.report(e) }
   match command {
     :scan(file) => run_scan(file?.path())
+    :retake(reel_file, list_file, fixes_file) => run_retake(reel_file, list_file, fixes_file)
     :invent(invention) => run_invent(invention)
   }
 }
@@ -42,6 +50,31 @@ fn run_scan(path: Path?) -> u8 {
   io.with_stdout(add => report.write_scan(outcome, add)) catch e { return report_lost_output(e) }
   fault = outcome.fault else return 0
   io.report(1, "framefinder: {fault.message}, so the list is incomplete")
+}
+
+fn run_retake(reel_file: cli.File, list_file: cli.File, fixes_file: cli.File) -> u8 {
+  (description, listed, fixes) = {
+    (io.read(reel_file.path()), io.read(list_file.path()), io.read(fixes_file.path()))
+  } catch e {
+    return io.report(2, "framefinder: {e}")
+  }
+
+  film = reel.parse(description) catch bad {
+    return io.report(2, "framefinder: {reel_file}: line {bad.number}: {bad.problem.message}")
+  }
+
+  list = readback.parse(listed) catch e { return io.report(2, "framefinder: {list_file}: {e}") }
+  revision = Revision(list, corrections.parse(fixes, film.length)) catch e {
+    return io.report(2, "framefinder: {fixes_file}: {e}")
+  }
+
+  outcome = with Machine = Simulator.new(film) { retake.retake_pages(revision) }
+  io.with_stdout(add => report.write_listing(outcome.list, outcome.steps_reversed, add)) catch e {
+    return report_lost_output(e)
+  }
+
+  fault = outcome.fault else return 0
+  io.report(1, "framefinder: {fault.message}, so any unfinished groups keep their rows")
 }
 
 fn run_invent(invention: Invention) -> u8 {

@@ -1,5 +1,5 @@
 // These tests run the real main on a simulated computer.
-import server/scenarios { CommandResult, run_command }
+import server/scenarios { CommandResult, run_command, write_file }
 import ./films
 
 const header: Str = "frame\tposition\tstart\tend\tfilm\tlamp\tkind\n"
@@ -69,5 +69,215 @@ test "invent prints the reel for its options" with scenarios {
     expect run_command("invent --pages 3 --seed 9")
       == CommandResult { stdout: films.invented(3, 9) }
     expect run_command("invent --pages -1").exit_code == 2
+  })
+}
+
+// The reel and the corrections have semicolons between their lines, and `rows` has no header.
+fn retake_with(description: Str, rows: Str, fixes: Str) -> CommandResult {
+  write_file("reel.txt", description.replace(";", "\n"))
+  write_file("list.tsv", "{header}{rows}\n")
+  write_file("fix.txt", fixes.replace(";", "\n"))
+  run_command("retake reel.txt list.tsv fix.txt")
+}
+
+const overlap_reel: Str = "negative 220 40 0; gap 300; page 140; gap 25; page 130; overlap 30; page 141; gap 25; page 150; gap 300"
+
+const overlap_list: Str = """
+  1\t370\t299\t441\tnegative\t109\tpage
+  2\t494\t464\t524\tnegative\t109\tdoubtful
+  3\t554\t524\t585\tnegative\t109\tdoubtful
+  4\t615\t585\t646\tnegative\t109\tdoubtful
+  5\t676\t646\t707\tnegative\t109\tdoubtful
+  6\t806\t730\t882\tnegative\t109\tpage
+  # doubtful from 464 to 707: frames 2 to 5
+  # 2 pages, 1 doubtful stretch, 0 steps reversed
+  """
+
+test "retaken pages replace a doubtful stretch" with scenarios {
+  expected = """
+    1\t370\t299\t441\tnegative\t109\tpage
+    7\t530\t465\t595\tnegative\t109\tretaken
+    8\t635\t565\t706\tnegative\t109\tretaken
+    6\t806\t730\t882\tnegative\t109\tpage
+    # retired: frames 2 to 5
+    # 4 pages, 0 doubtful stretches, 0 steps reversed
+    """
+
+  with_tool(() => {
+    expect retake_with(
+      overlap_reel,
+      overlap_list,
+      "# two pages that overlap; replace 2 5; page 465 595; page 565 706",
+    ) == CommandResult { stdout: "{header}{expected}\n" }
+  })
+}
+
+test "groups in any order split a page, drop a scrap and retake a foldout" with scenarios {
+  description = """
+    negative 200 40 0; gap 200; page 100; overlap 20; page 100; gap 80; page 30; gap 80; page 140; gap 20
+    positive 160 20 0; gap 20; page 256; gap 30; page 140; gap 90; page 230; gap 200
+    """
+  rows = """
+    1\t290\t199\t381\tnegative\t120\tpage
+    2\t475\t459\t491\tnegative\t120\tdoubtful
+    3\t640\t569\t711\tnegative\t120\tpage
+    4\t774\t749\t800\tpositive\t120\tdoubtful
+    5\t825\t800\t851\tpositive\t120\tdoubtful
+    6\t877\t851\t903\tpositive\t150\tdoubtful
+    7\t929\t903\t955\tpositive\t150\tdoubtful
+    8\t981\t955\t1007\tpositive\t150\tdoubtful
+    9\t1106\t1035\t1177\tpositive\t150\tpage
+    10\t1294\t1265\t1323\tpositive\t150\tdoubtful
+    11\t1352\t1323\t1381\tpositive\t150\tdoubtful
+    12\t1410\t1381\t1439\tpositive\t150\tdoubtful
+    13\t1468\t1439\t1497\tpositive\t150\tdoubtful
+    # doubtful from 459 to 491: frame 2
+    # doubtful from 749 to 1007: frames 4 to 8
+    # doubtful from 1265 to 1497: frames 10 to 13
+    # 3 pages, 3 doubtful stretches, 0 steps reversed
+    """
+  fixes = """
+    replace 4 8
+    page 750 1006   # a foldout
+    
+    replace 2 2
+    blank 459 491
+    replace 1 1
+    page 280 380
+    page 200 300
+    """
+  expected = """
+    14\t250\t200\t300\tnegative\t120\tretaken
+    15\t330\t280\t380\tnegative\t120\tretaken
+    3\t640\t569\t711\tnegative\t120\tpage
+    16\t878\t750\t1006\tpositive\t150\tretaken
+    9\t1106\t1035\t1177\tpositive\t150\tpage
+    10\t1294\t1265\t1323\tpositive\t150\tdoubtful
+    11\t1352\t1323\t1381\tpositive\t150\tdoubtful
+    12\t1410\t1381\t1439\tpositive\t150\tdoubtful
+    13\t1468\t1439\t1497\tpositive\t150\tdoubtful
+    # doubtful from 1265 to 1497: frames 10 to 13
+    # retired: frames 1 to 2
+    # retired: frames 4 to 8
+    # 5 pages, 1 doubtful stretch, 0 steps reversed
+    """
+
+  with_tool(() => {
+    expect retake_with(description, rows, fixes) == CommandResult { stdout: "{header}{expected}\n" }
+  })
+}
+
+test "numbers go on from a retired one, and an incomplete list stays so" with scenarios {
+  rows = """
+    7\t370\t300\t440\tnegative\t109\tretaken
+    2\t530\t464\t596\tnegative\t109\tpage
+    6\t656\t606\t706\tnegative\t109\tretaken
+    # retired: frame 1
+    # retired: frames 3 to 5
+    # retired: frame 8
+    # 3 pages, 0 doubtful stretches, 4 steps reversed
+    # incomplete from 730: the film is jammed
+    """
+  expected = """
+    9\t370\t300\t440\tnegative\t109\tretaken
+    10\t530\t465\t595\tnegative\t109\tretaken
+    6\t656\t606\t706\tnegative\t109\tretaken
+    # retired: frames 1 to 5
+    # retired: frames 7 to 8
+    # 3 pages, 0 doubtful stretches, 0 steps reversed
+    # incomplete from 730: the film is jammed
+    """
+
+  with_tool(() => {
+    expect retake_with(overlap_reel, rows, "replace 7 2; page 300 440; page 465 595")
+      == CommandResult { stdout: "{header}{expected}\n" }
+  })
+}
+
+test "a jam leaves some groups unfinished, and the same corrections then finish them"
+    with scenarios {
+  description = """
+    negative 220 40 0; gap 100; page 220; gap 30; page 140; gap 30; page 130; overlap 30
+    jam; page 141; gap 100; page 210; gap 100
+    """
+  rows = """
+    1\t126\t99\t154\tnegative\t109\tdoubtful
+    2\t181\t154\t209\tnegative\t109\tdoubtful
+    3\t237\t209\t265\tnegative\t109\tdoubtful
+    4\t293\t265\t321\tnegative\t109\tdoubtful
+    5\t420\t349\t491\tnegative\t109\tpage
+    6\t549\t519\t579\tnegative\t109\tdoubtful
+    7\t609\t579\t640\tnegative\t109\tdoubtful
+    8\t670\t640\t701\tnegative\t109\tdoubtful
+    9\t731\t701\t762\tnegative\t109\tdoubtful
+    10\t886\t860\t913\tnegative\t109\tdoubtful
+    11\t939\t913\t966\tnegative\t109\tdoubtful
+    12\t992\t966\t1019\tnegative\t109\tdoubtful
+    13\t1045\t1019\t1072\tnegative\t109\tdoubtful
+    # doubtful from 99 to 321: frames 1 to 4
+    # doubtful from 519 to 762: frames 6 to 9
+    # doubtful from 860 to 1072: frames 10 to 13
+    # 1 page, 3 doubtful stretches, 0 steps reversed
+    """
+  fixes = "replace 1 4; page 100 320; replace 6 9; page 520 650; page 620 761; replace 10 13; page 861 1071"
+  after_jam = """
+    14\t210\t100\t320\tnegative\t109\tretaken
+    5\t420\t349\t491\tnegative\t109\tpage
+    6\t549\t519\t579\tnegative\t109\tdoubtful
+    7\t609\t579\t640\tnegative\t109\tdoubtful
+    8\t670\t640\t701\tnegative\t109\tdoubtful
+    9\t731\t701\t762\tnegative\t109\tdoubtful
+    10\t886\t860\t913\tnegative\t109\tdoubtful
+    11\t939\t913\t966\tnegative\t109\tdoubtful
+    12\t992\t966\t1019\tnegative\t109\tdoubtful
+    13\t1045\t1019\t1072\tnegative\t109\tdoubtful
+    # doubtful from 519 to 762: frames 6 to 9
+    # doubtful from 860 to 1072: frames 10 to 13
+    # retired: frames 1 to 4
+    # retired: frame 15
+    # 2 pages, 2 doubtful stretches, 0 steps reversed
+    """
+  finished = """
+    14\t210\t100\t320\tnegative\t109\tretaken
+    5\t420\t349\t491\tnegative\t109\tpage
+    16\t585\t520\t650\tnegative\t109\tretaken
+    17\t690\t620\t761\tnegative\t109\tretaken
+    18\t966\t861\t1071\tnegative\t109\tretaken
+    # retired: frames 1 to 4
+    # retired: frames 6 to 13
+    # retired: frame 15
+    # 5 pages, 0 doubtful stretches, 0 steps reversed
+    """
+
+  with_tool(() => {
+    expect retake_with(description, rows, fixes) == CommandResult {
+      exit_code: 1,
+      stdout: "{header}{after_jam}\n",
+      stderr: "framefinder: the film is jammed, so any unfinished groups keep their rows\n",
+    }
+
+    expect retake_with(description.replace("jam", ""), after_jam, fixes)
+      == CommandResult { stdout: "{header}{finished}\n" }
+  })
+}
+
+fn refused(message: Str) -> CommandResult {
+  CommandResult { exit_code: 2, stderr: "framefinder: {message}\n" }
+}
+
+test "a retake's refusal names the file, and any line" with scenarios {
+  fixes = "replace 2 5; page 465 595; page 565 706"
+  with_tool(() => {
+    expect retake_with(overlap_reel, overlap_list, "replace 2 5; page 465 595; blank 595 633")
+      == refused("fix.txt: line 1: no page or blank covers the 74 steps from 633")
+    expect retake_with(overlap_reel, overlap_list, "replace 2 4; page 465 595; page 565 706")
+      == refused("fix.txt: line 1: the group has only part of a doubtful stretch")
+    expect retake_with(overlap_reel, overlap_list.lines()[..5].join("\n"), fixes)
+      == refused("list.tsv: the list has no summary, so it may have been cut short")
+    expect retake_with("gap 705", overlap_list, fixes)
+      == refused("fix.txt: line 3: the page goes past the reel's end, at 705")
+    expect retake_with("gap 5; page 0", overlap_list, fixes)
+      == refused("reel.txt: line 2: a width has to be at least 1")
+    expect run_command("retake one x fix.txt") == refused("\"x\": no such file or folder")
   })
 }
