@@ -1,0 +1,219 @@
+// Compares rounds of retakes with a slow model that's written from the ticket's words alone.
+import random
+import ./catalog { Frame }
+import ./corrections
+import ./films { invented, readings_of, reel_of }
+import ./listing { Listing }
+import ./readback
+import ./report
+import ./retake
+import ./revision { Revision }
+import ./rig { Machine, Reading }
+import ./scan
+import ./simulator { Picture, Simulator }
+
+data Steps { start: Int, end: Int }
+data Fix { first: Int, last: Int, pages: List<Steps>, blanks: List<Steps> }
+data Model { rows: List<Frame>, retired: List<Int> }
+
+// Where the machine fails, if it does.
+data Trouble { jam: Int?, sticks_from: Int? }
+
+fn Steps.position(self) -> Int { (@start + @end) / 2 }
+
+fn Model.index_of(self, number: Int) -> Int? { @rows.find_where(row => row.number == number) }
+
+fn Model.is_done(self, fix: Fix) -> Bool {
+  @retired.has(fix.first) and @retired.has(fix.last) and fix.pages.all(page => {
+    @rows.any(row => row.kind is :retaken and row.start == page.start and row.end == page.end)
+  })
+}
+
+fn Model.rows_of(self, fix: Fix) -> List<Frame> {
+  top = @index_of(fix.first) else return []
+  bottom = @index_of(fix.last) else return []
+  if top <= bottom { copy @rows[top..bottom + 1] } else { [] }
+}
+
+fn Model.accepts(self, fixes: [Fix]) -> Bool {
+  if @rows.any(row => fixes.count(fix => @rows_of(fix).has(row)) > 1) { return false }
+  for fix in fixes {
+    own = @rows_of(fix)
+    [top, ..] = own else return false
+    if forgets_a_page(own, fix) { return false }
+    for row in @rows.filter(row => not own.has(row)) {
+      if own.any(mine => are_one_stretch(row, mine) or are_one_stretch(mine, row)) { return false }
+      for page in fix.pages {
+        if row.position == page.position() { return false }
+        if (row.position < page.position()) != (row.position < top.position) { return false }
+      }
+    }
+
+    for page in fix.pages {
+      if fix.pages.count(other => other.position() == page.position()) > 1 { return false }
+      for earlier in fixes.filter(
+        other => @rows_of(other).any(row => row.position < top.position)
+      ) {
+        if earlier.pages.any(other => other.position() >= page.position()) { return false }
+      }
+    }
+  }
+
+  true
+}
+
+fn are_one_stretch(above: Frame, below: Frame) -> Bool {
+  above.kind is :doubtful and below.kind is :doubtful and above.end == below.start
+}
+
+fn forgets_a_page(rows: [Frame], fix: Fix) -> Bool {
+  covers = fix.pages + fix.blanks
+  var run = 0
+  for at in (rows.map(row => row.start).min() else 0)..(rows.map(row => row.end).max() else 0) {
+    is_left_out = rows.any(row => row.start <= at < row.end)
+      and not covers.any(cover => cover.start <= at < cover.end)
+    run = if is_left_out { run + 1 } else { 0 }
+    if run == 74 { return true }
+  }
+
+  false
+}
+
+fn frame_for(page: Steps, number: Int, readings: [Reading]) -> Frame {
+  own = readings[page.start..page.end]
+  peak = own.filter_map(reading => reading.max()).max() else panic("a page isn't empty")
+  contrast =
+    own.sum(seen => (seen[1..7].sum(level => Int(level)) - 3 * (Int(seen[0]) + seen[7])) / 6)
+  Frame {
+    number,
+    position: page.position(),
+    start: page.start,
+    end: page.end,
+    kind: :retaken,
+    polarity: if contrast > 0 { :positive } else { :negative },
+    lamp: if peak <= 30 { 800 } else { 24_000 / Int(peak) },
+  }
+}
+
+// Returns the pictures that are taken.
+fn Model.retake(edit self, fixes: [Fix], readings: [Reading], trouble: Trouble) -> List<Frame> {
+  var taken = List<Frame>()
+  for page in fixes.flat_map(fix => fix.pages).sorted_by(page => page.position()) {
+    if trouble.jam is some(jam) and page.position() > jam { break }
+    taken.push(frame_for(page, @rows.size + @retired.size + taken.size + 1, readings))
+    if trouble.sticks_from is some(from) and page.position() >= from { break }
+  }
+
+  before = copy self
+  for fix in fixes {
+    pictures = taken.filter(frame => fix.pages.any(page => page.position() == frame.position))
+    leaving = if pictures.size == fix.pages.size { before.rows_of(fix) } else { copy pictures }
+    @rows.extend(pictures)
+    @rows.retain(row => not leaving.has(row))
+    @retired.extend(leaving.map(row => row.number))
+  }
+
+  @rows.sort_by(row => row.position)
+  @retired.sort()
+  taken
+}
+
+// Draws a group that's often right, and otherwise wrong by a little.
+fn draw_fix(rows: [Frame], reel_length: Int, edit rng: random.Rng) -> Fix {
+  var top = rng.below(rows.size)
+  var bottom = min(top + rng.below(2), rows.size - 1)
+  if rng.chance(0.9) {
+    while top > 0 and are_one_stretch(rows[top - 1], rows[top]) { top -= 1 }
+    while bottom + 1 < rows.size and are_one_stretch(rows[bottom], rows[bottom + 1]) { bottom += 1 }
+  }
+
+  var fix = Fix { first: rows[top].number, last: rows[bottom].number, pages: [], blanks: [] }
+  if rng.chance(0.05) { fix.last = rng.between(0, 30) }
+  (from, to) = (rows[top].start, max(rows[top].end, rows[bottom].end))
+  for _ in 0..rng.below(4) {
+    start = min(rng.between(max(from - 90, 0), to - 1), reel_length - 1)
+    fix.pages.push(Steps { start, end: min(start + rng.between(1, 256), reel_length) })
+  }
+
+  if fix.pages.is_empty() or rng.chance(0.8) {
+    fix.blanks.push(Steps { start: from, end: max(to - rng.below(80), from + 1) })
+  }
+
+  fix
+}
+
+fn text_of(fixes: [Fix]) -> Text {
+  var text = ""
+  for fix in fixes {
+    text.add("replace {fix.first} {fix.last}\n")
+    for page in fix.pages { text.add("page {page.start} {page.end}\n") }
+    for blank in fix.blanks { text.add("blank {blank.start} {blank.end}\n") }
+  }
+
+  text
+}
+
+// Puts a jam or a stuck glass between two lines of the description, or else nothing.
+fn draw_trouble(description: Str, edit rng: random.Rng) -> (Text, Trouble) {
+  lines = description.lines()
+  cut = rng.below(lines.size)
+  word = if lines[cut].starts_with("overlap") {
+    ""
+  } else {
+    ["", "jam", "stuck-glass"][rng.below(3)]
+  }
+
+  faulty = "{lines[..cut].join("\n")}\n{word}\n{lines[cut..].join("\n")}"
+  features = reel_of(faulty).features
+  (
+    faulty,
+    Trouble {
+      jam: features.first_where(feature => feature.mark is :jam)?.start,
+      sticks_from: features.first_where(feature => feature.mark is :stuck_glass)?.start,
+    },
+  )
+}
+
+// Returns none for a refusal. The new list comes back by way of its printed form.
+fn run(description: Str, list: Listing, fixes: [Fix]) -> (Listing, List<Picture>)? {
+  film = reel_of(description)
+  revision = Revision(list, corrections.parse(text_of(fixes), film.length)) catch _ { return none }
+  var machine = Simulator.new(film)
+  outcome = with Machine = edit machine { retake.retake_pages(revision) }
+  var printed = List<u8>()
+  report.write_listing(outcome.list, outcome.steps_reversed, line => printed.extend(line))
+  (readback.parse(printed), machine.pictures)
+}
+
+test "retakes agree with the model, and can always be run again" (seed: u32) {
+  var rng = random.new(seed)
+  description = "{invented(5, seed)}page 130\noverlap 30\npage 140\ngap 20\npage 100"
+  readings = readings_of(description)
+  frames = with Machine = Simulator.new(reel_of(description)) { scan.scan_reel().catalog.frames }
+  var list = Listing(frames, frames.size, none), model = Model { rows: frames, retired: [] }
+  var fixes = List<Fix>(), is_rerun = false
+  for _ in 0..12 {
+    if model.rows.is_empty() { break }
+    if not is_rerun {
+      fixes = List.filled_by(rng.between(1, 3), _ => draw_fix(model.rows, readings.size, edit rng))
+    }
+
+    pending = fixes.filter(fix => not model.is_done(fix))
+    (faulty, trouble) = draw_trouble(description, edit rng)
+    result = run(faulty, list, fixes)
+    expect (result is not none) == model.accepts(pending)
+    (revised, pictures) = result else {
+      expect not is_rerun
+      continue
+    }
+
+    taken = model.retake(pending, readings, trouble)
+    expect pictures
+      == taken.map(row => Picture { number: row.number, position: row.position, lamp: row.lamp })
+    expect revised.rows == model.rows
+    expect revised.retired().flat_map(span => List.filled_by(span.width(), i => span.start + i))
+      == model.retired
+    list = revised
+    is_rerun = rng.chance(0.6)
+  }
+}
