@@ -51,7 +51,7 @@ fn Contents.read_line(edit self, text: Str, line: Int) {
       @incomplete = parse_incomplete(from, text) else fail malformed
     }
     ["#", _, _, _, "doubtful", _, steps, _, "reversed"] => {
-      @steps_reversed = steps.parse_digits(10) else fail malformed
+      @steps_reversed = steps.replace(",", "").parse_digits(10) else fail malformed
     }
     else => @add_row(parse_row(words) else fail malformed, line)
   }

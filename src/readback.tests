@@ -50,6 +50,10 @@ test "whatever a scan prints is read back" (pages: u8, seed: u32) {
   expect list.incomplete?.fault == outcome.fault
 }
 
+test "the summary's counts have commas, as a scan prints them" {
+  expect refusal_of(sample.replace("4 steps", "1,204 steps")) == "accepted"
+}
+
 test "a long run of retired numbers takes no room" {
   expect parse(sample.replace("8 to 9", "8 to 9000000000000000000")).highest
     == 9_000_000_000_000_000_000
