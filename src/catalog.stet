@@ -53,7 +53,7 @@ pub spec fn fits(kind: Kind, width: Int) -> Bool {
 }
 
 // Whether all the film from `start` up to `end` is in the frame's picture.
-spec fn shows(frame: Frame, start: Int, end: Int) -> Bool {
+pub spec fn shows(frame: Frame, start: Int, end: Int) -> Bool {
   frame.position - view_width / 2 <= start and end <= frame.position + view_width / 2
 }
 
@@ -115,6 +115,18 @@ pub fn Catalog.doubtful_stretches(self) -> List<Stretch> {
 
 // Joins the doubtful frames that follow one another with no film between them.
 pub fn stretches_in(frames: [Frame]) -> List<Stretch> {
+  claim if is_numbered(frames) {
+    every frame in frames {
+      if frame.kind is :doubtful {
+        any stretch in result { stretch.first <= frame.number <= stretch.last }
+      }
+    }
+  }
+
+  claim if is_numbered(frames) {
+    every stretch in result { is_covered(stretch, frames) }
+  }
+
   var stretches = List<Stretch>()
   for frame in frames {
     if frame.kind is not :doubtful { continue }
@@ -134,6 +146,10 @@ pub fn stretches_in(frames: [Frame]) -> List<Stretch> {
   }
 
   stretches
+}
+
+spec fn is_numbered(frames: [Frame]) -> Bool {
+  every i, frame in frames { frame.number == i + 1 }
 }
 
 // Whether the stretch's frames are doubtful, and stand for all of it with nothing left between

@@ -17,6 +17,15 @@ type Contents {
   steps_reversed: Int? = none,
   incomplete: Incomplete? = none,
 }
+  claim every j in 0..@rows.size {
+    every i in 0..j { @rows[i].position < @rows[j].position }
+  }
+  claim every row in @rows {
+    any entry in @entries { entry.numbers.start == row.number }
+  }
+  claim if @entries.all_distinct(entry => entry.numbers.start) {
+    @rows.all_distinct(row => row.number)
+  }
 
 pub fn parse(bytes: [u8]) -> Listing {
   text = bytes.utf8_lossy()
@@ -29,8 +38,8 @@ pub fn parse(bytes: [u8]) -> Listing {
     reason: "the list has no summary, so it may have been cut short",
   }
 
-  highest = highest_number(take contents.entries)
-  list = Listing(take contents.rows, highest, contents.incomplete)
+  highest = highest_number(contents.entries)
+  list = Listing(contents.rows, highest, contents.incomplete)
   check_form(lines, list, steps_reversed)
   list
 }
@@ -97,9 +106,17 @@ fn parse_incomplete(from: Str, text: Str) -> Incomplete? {
 
 // Fails unless the entries have each number once, from 1 up to the highest.
 fn highest_number(take entries: List<Entry>) -> Int {
+  claim if succeeds { (old entries).all_distinct(entry => entry.numbers.start) }
+  claim if succeeds {
+    result >= 0 and every entry in old entries { 1 <= entry.numbers.start <= result }
+  }
+
   entries.sort_by_int(entry => entry.numbers.start)
   var next = 1
-  for entry in entries {
+  for at, entry in entries {
+    invariant next >= 1 and every done in entries[..at] { 1 <= done.numbers.start < next }
+    invariant entries[..at].all_distinct(done => done.numbers.start)
+
     number = entry.numbers.start
     if number < next {
       fail Refusal { line: entry.line, reason: "frame {number} is listed twice" }

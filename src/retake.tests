@@ -1,5 +1,5 @@
 import ./films { reel_of }
-import ./rig { Machine, Polarity }
+import ./rig { Polarity }
 import ./simulator { Picture, Simulator }
 
 // The list has one row, which any pages may replace.

@@ -1,7 +1,7 @@
 // Checks the corrections against the list, and revises the list by the pictures that were taken.
-import ./catalog { Frame }
+import ./catalog { Frame, shows }
 import ./corrections { Group, Page }
-import ./listing { Listing }
+import ./listing { Listing, is_sound }
 import ./refusal { Refusal }
 import ./rig { narrowest_page, width_error }
 import ./spans { Span, gaps }
@@ -21,11 +21,97 @@ pub type Revision {
   pub readonly pages: List<Page> = [],
   replacements: List<Replacement> = [],
 }
+  claim every j in 0..@pages.size {
+    every i in 0..j { @pages[i].position() < @pages[j].position() }
+  }
+  claim every each in @replacements { each.fits_in(@list.rows, @pages) }
+  claim every j in 0..@replacements.size {
+    every i in 0..j {
+      @replacements[i].rows.end <= @replacements[j].rows.start
+        and @replacements[i].end_page <= @replacements[j].first_page
+    }
+  }
+
+// Whether its rows and pages exist, and the pages are between the rows on either side.
+spec fn Replacement.fits_in(self, rows: [Frame], pages: [Page]) -> Bool {
+  0 <= @rows.start
+    and @rows.end <= rows.size
+    and 0 <= @first_page <= @end_page <= pages.size
+    and every at in @first_page..@end_page { is_between(pages[at], rows, @rows) }
+}
+
+spec fn is_between(page: Page, rows: [Frame], own: Span) -> Bool {
+  (if 0 < own.start <= rows.size { rows[own.start - 1].position < page.position() })
+    and if 0 <= own.end < rows.size { page.position() < rows[own.end].position }
+}
+
+// Whether the replacement has the rows from the group's first frame to its last, and all its pages.
+spec fn Replacement.stands_for(self, group: Group, rows: [Frame], pages: [Page]) -> Bool {
+  are_rows_of(group, rows, @rows)
+    and 0 <= @first_page <= @end_page <= pages.size
+    and every page in group.pages {
+      any at in @first_page..@end_page { pages[at] == page }
+    }
+}
+
+spec fn are_rows_of(group: Group, rows: [Frame], own: Span) -> Bool {
+  0 <= own.start
+    and own.end <= rows.size
+    and rows[own.start].number == group.first
+    and rows[own.end - 1].number == group.last
+}
+
+// Whether the frames are of the first pages, in order, and are numbered on from `highest`.
+pub spec fn are_pictures_of(taken: [Frame], pages: [Page], highest: Int) -> Bool {
+  taken.size <= pages.size
+    and every at, frame in taken { is_picture_of(frame, pages[at], highest + at + 1) }
+}
+
+pub spec fn is_picture_of(frame: Frame, page: Page, number: Int) -> Bool {
+  frame.number == number
+    and frame.position == page.position()
+    and frame.start == page.steps.start
+    and frame.end == page.steps.end
+    and frame.kind is :retaken
+}
+
+// Whether each row is still in `now`, or else every page of its group is whole in a new picture.
+pub spec fn Revision.loses_no_page(self, now: [Frame]) -> Bool {
+  every index, row in @list.rows {
+    now.has(row) or any each in @replacements {
+      each.rows.has(index) and every at in each.first_page..each.end_page {
+        is_retaken(@pages[at], now, @list.highest)
+      }
+    }
+  }
+}
+
+spec fn is_retaken(page: Page, rows: [Frame], highest: Int) -> Bool {
+  any row in rows {
+    row.number > highest and shows(row, page.steps.start, page.steps.end)
+  }
+}
 
 pub fn Revision.new(take list: Listing, groups: [Group]) -> Revision {
+  claim if succeeds { result.list == old list }
+  claim if succeeds {
+    every each in result.replacements {
+      any group in groups { each.stands_for(group, result.list.rows, result.pages) }
+    }
+  }
+
   pending = locate(list, groups)
   var revision = Revision { list }
-  for each in pending { revision.add(each.rows, each.group.pages) }
+  for at, each in pending {
+    invariant revision.list == old list and revision.replacements.size == at
+    invariant every i, added in revision.replacements {
+      added.rows == pending[i].rows
+        and added.stands_for(pending[i].group, revision.list.rows, revision.pages)
+    }
+
+    revision.add(each.rows, each.group.pages)
+  }
+
   for each in pending {
     check_covered(revision.list.rows[each.rows.start..each.rows.end], each.group)
   }
@@ -35,16 +121,51 @@ pub fn Revision.new(take list: Listing, groups: [Group]) -> Revision {
 
 // `taken` has a frame for each of the first pages, and for all of them unless the machine failed.
 pub fn Revision.revised_list(self, taken: [Frame]) -> Listing {
+  proved require are_pictures_of(taken, @pages, @list.highest)
+  claim result.highest == @list.highest + taken.size
+  claim every row in result.rows { @list.rows.has(row) or taken.has(row) }
+  claim @loses_no_page(result.rows)
+
   var rows = List<Frame>(), next = 0
-  for replacement in @replacements {
+  for done, replacement in @replacements {
+    invariant 0 <= next <= @list.rows.size
+    invariant every later in @replacements[done..] { next <= later.rows.start }
+    invariant is_sound(rows, @list.highest + taken.size)
+    invariant every row in rows { @list.rows.has(row) or taken.has(row) }
+    invariant every row in rows {
+      every i in next..@list.rows.size { comes_before(row, @list.rows[i]) }
+    }
+
+    invariant every row in rows {
+      every later in @replacements[done..] {
+        every at in later.first_page..min(later.end_page, taken.size) {
+          comes_before(row, taken[at])
+        }
+      }
+    }
+
+    invariant every index in 0..next {
+      rows.has(@list.rows[index]) or any each in @replacements {
+        each.rows.has(index)
+          and every at in each.first_page..each.end_page { at < taken.size and rows.has(taken[at]) }
+      }
+    }
+
     if not replacement.is_finished(taken.size) { continue }
     rows.extend(@list.rows[next..replacement.rows.start])
-    for at in replacement.first_page..replacement.end_page { rows.push(taken[at]) }
+    if replacement.first_page < replacement.end_page {
+      rows.extend(taken[replacement.first_page..replacement.end_page])
+    }
+
     next = replacement.rows.end
   }
 
   rows.extend(@list.rows[next..])
   Listing(rows, @list.highest + taken.size, @list.incomplete)
+}
+
+spec fn comes_before(first: Frame, second: Frame) -> Bool {
+  first.position < second.position and first.number != second.number
 }
 
 fn Replacement.is_finished(self, pictures: Int) -> Bool {
@@ -53,8 +174,16 @@ fn Replacement.is_finished(self, pictures: Int) -> Bool {
 
 // Returns the groups that aren't done, in the list's order.
 fn locate(list: Listing, groups: [Group]) -> List<Located> {
+  claim if succeeds {
+    are_apart(result) and every each in result {
+      groups.has(each.group) and are_rows_of(each.group, list.rows, each.rows)
+    }
+  }
+
   var indexes = Map<Int, Int>(), retaken = Set<Span>()
   for index, row in list.rows {
+    invariant every number, at in indexes { 0 <= at < index and list.rows[at].number == number }
+
     indexes[row.number] = index
     if row.kind is :retaken { retaken.add(Span { start: row.start, end: row.end }) }
   }
@@ -98,7 +227,15 @@ fn is_inside_a_stretch(rows: [Frame], index: Int) -> Bool {
   above.kind is :doubtful and below.kind is :doubtful and above.end == below.start
 }
 
+spec fn are_apart(pending: [Located]) -> Bool {
+  every j in 0..pending.size {
+    every i in 0..j { pending[i].rows.end <= pending[j].rows.start }
+  }
+}
+
 fn check_apart(pending: [Located]) {
+  claim if succeeds { are_apart(pending) }
+
   for i in 1..pending.size {
     if pending[i].rows.start < pending[i - 1].rows.end {
       group = pending[i].group
@@ -112,6 +249,18 @@ fn check_apart(pending: [Located]) {
 
 // The rows on either side count even if another group replaces them, since a fault may keep them.
 fn Revision.add(edit self, rows: Span, take pages: List<Page>) {
+  proved require 0 <= rows.start and rows.end <= @list.rows.size
+  proved require every each in @replacements { each.rows.end <= rows.start }
+  claim @list == old @list and (old @pages).is_prefix_of(@pages)
+  claim if succeeds {
+    @replacements
+        == old @replacements
+          + [Replacement { rows, first_page: (old @pages).size, end_page: @pages.size }]
+      and every page in old pages {
+        any at in (old @pages).size..@pages.size { @pages[at] == page }
+      }
+  }
+
   pages.sort_by_int(page => page.position())
   first_page = @pages.size
   for page in pages {
