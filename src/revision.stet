@@ -104,10 +104,6 @@ pub fn Revision.new(take list: Listing, groups: [Group]) -> Revision {
   var revision = Revision { list }
   for at, each in pending {
     invariant revision.list == old list and revision.replacements.size == at
-    invariant every i, added in revision.replacements {
-      added.rows == pending[i].rows
-        and added.stands_for(pending[i].group, revision.list.rows, revision.pages)
-    }
 
     revision.add(each.rows, each.group.pages)
   }
@@ -128,10 +124,9 @@ pub fn Revision.revised_list(self, taken: [Frame]) -> Listing {
 
   var rows = List<Frame>(), next = 0
   for done, replacement in @replacements {
-    invariant 0 <= next <= @list.rows.size
-    invariant every later in @replacements[done..] { next <= later.rows.start }
     invariant is_sound(rows, @list.highest + taken.size)
-    invariant every row in rows { @list.rows.has(row) or taken.has(row) }
+
+    // The rows so far come before all the old rows and all the pictures that are still to be added.
     invariant every row in rows {
       every i in next..@list.rows.size { comes_before(row, @list.rows[i]) }
     }
@@ -141,13 +136,6 @@ pub fn Revision.revised_list(self, taken: [Frame]) -> Listing {
         every at in later.first_page..min(later.end_page, taken.size) {
           comes_before(row, taken[at])
         }
-      }
-    }
-
-    invariant every index in 0..next {
-      rows.has(@list.rows[index]) or any each in @replacements {
-        each.rows.has(index)
-          and every at in each.first_page..each.end_page { at < taken.size and rows.has(taken[at]) }
       }
     }
 

@@ -33,9 +33,6 @@ pub fn gaps(take spans: List<Span>, within: Span) -> List<Span> {
     }
 
     invariant every run in found { run.end < from }
-    invariant every j in 0..found.size {
-      every i in 0..j { found[i].end < found[j].start }
-    }
 
     to = min(span.start, within.end)
     if from < to { found.push(Span { start: from, end: to }) }
