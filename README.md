@@ -1,6 +1,6 @@
 # Microfilm Frame Finder
 
-A command that winds simulated microfilm past eight coarse light sensors, finds the pages, and stops each one under the camera. It decides whether the film is positive or negative, chooses boundaries by dynamic programming over the next 128 mm, and sets the lamp for each frame. Where the boundaries are unclear, it takes overlapping captures and flags them.
+A command that winds simulated microfilm past eight coarse light sensors, finds the pages, and stops each one under the camera. It decides whether the film is positive or negative, chooses boundaries by dynamic programming over the next 128 mm, and sets the lamp for each frame. Where the boundaries are unclear, it takes overlapping captures and flags them. Once you've read the true edges off those, it can retake the pages.
 
     stet build -o framefinder
     ./framefinder invent --pages 1000 --seed 7 | ./framefinder scan
@@ -39,6 +39,45 @@ It prints a table with tabs between the fields, and then the doubtful stretches:
 
 The exit code is 0 for a finished scan, even with doubtful stretches. It's 1 if the film jammed or the glass stuck, and the list then has the frames so far. It's 2 for wrong input, and 3 if output was lost.
 
+## Retaking pages
+    ./framefinder retake REEL LIST CORRECTIONS > new-list
+
+All three are files, and LIST is what `scan` or `retake` printed. CORRECTIONS has groups, in any order. Each is a `replace` line and at least one of the others, and `#` begins a comment.
+
+| Line | Meaning |
+|-|-|
+| `replace FIRST LAST` | The rows from frame FIRST down to frame LAST, in the list's order |
+| `page START END` | A true page, 1 to 256 steps wide. Pages may overlap |
+| `blank START END` | Film that needs no picture, whatever the sensors see |
+
+For the scan above, these corrections:
+
+    replace 4 7
+    page 792 922
+    page 892 1032
+
+give this list:
+
+    frame  position  start  end   film      lamp  kind
+    1      369       299    439   negative  107   page
+    2      522       439    606   negative  107   page
+    3      692       616    768   negative  107   page
+    8      857       792    922   negative  107   retaken
+    9      962       892    1032  negative  107   retaken
+    # retired: frames 4 to 7
+    # 5 pages, 0 doubtful stretches, 0 steps reversed
+
+The film is wound once, forward, and each page gets one picture at its middle, with the film and the lamp judged on its own steps. The pictures are numbered on from the list's highest number. Once a group has all of them, they replace its rows, whose numbers are retired. The summary counts only this run's reversing, and an `# incomplete` line stays last.
+
+If the machine fails, the list is still printed, and the exit code is 1. Unfinished groups keep their rows, and any pictures that were taken for them are retired. Run the same corrections again on that new list to finish. A group is skipped as done if FIRST and LAST are retired and each of its pages is a `retaken` row.
+
+These are refused before the film moves, with exit code 2, the file's name and any line at fault:
+- a malformed line or group, or a page that's too wide or past the reel's end;
+- a FIRST or LAST that isn't a row, LAST above FIRST, a row in two groups, or a group with only part of a doubtful stretch;
+- a new position that isn't strictly between those of the rows on either side of its group, equals another, or comes before one of an earlier group;
+- 74 or more consecutive steps of a group's rows that none of its pages or blanks covers;
+- a LIST that's malformed, lacks its summary, has positions out of order, or has a number missing or repeated.
+
 ## Describing a reel
 | Line | Meaning |
 |-|-|
@@ -65,8 +104,13 @@ A splice, fog or a gutter takes up no film. It lies on what follows, starting OF
 
 ## What's proved
 These hold for any reel, and whatever the motor, the sensors and the glass answer.
+
+Of a scan and a retake:
 - The film never moves unless the glass has reported that it's open. A picture is taken only with the glass closed, and is labeled with the encoder's latest position.
 - The film is never sent to a place before one that it has already been sent to. So it's reversed only after the motor has overrun, and by no more than that.
+- The lamp that's chosen for a set of readings burns out none of them, and is as bright as it can be, up to 800%. That the machine's lamp is then set to it is only tested.
+
+Of a scan:
 - The catalog has exactly the pictures that were taken, even after a fault. They're numbered 1, 2, 3…, and their positions strictly increase.
 - Every capture is flagged, unless it was judged to be a page. Then all the film that was judged to be that page is in its picture.
 - Every flagged capture is in a doubtful stretch, and a stretch's captures overlap by at least 192 steps. A page up to that wide is whole in some picture:
@@ -76,12 +120,18 @@ These hold for any reel, and whatever the motor, the sensors and the glass answe
   Nothing is proved of a page that sticks out further in another way, such as over film that looked blank.
 - Every step of film that the scan went past is between some frame's start and end, unless the sensors saw nothing at that step or at one of the next two. "Nothing" is a picture that's less than 8 levels from the rims. This is proved of the sensors' own readings, each at its position. Finding a fainter picture is only tested.
 - A scan that ends with no fault has dealt with every reading, and got no more with the sensors 640 steps further on. That's the whole reel if the sensors hold nothing back, which is proved of the simulator's.
-- The lamp that's chosen for a set of readings burns out none of them, and is as bright as it can be, up to 800%. That the machine's lamp is then set to it is only tested.
 
-The proofs stop at the catalog, before it's printed. They don't say that a scan ends, or that it ends without a fault or a panic.
+Of a retake, even after a fault:
+- In the list that's read and the list that results, the rows' positions strictly increase. Each number from 1 to the highest is either one row's or in one run of retired numbers, and never both.
+- The pictures are numbered on from the highest number that was read, and the highest goes up by one for each. So no number is used twice or lost.
+- A row is either unchanged, or has the number and the position of a picture that this run took.
+- A row leaves the list only if it's between the FIRST and LAST of a group, and each of that group's pages is whole in the picture of a new row. That a finished group's rows do leave is only tested.
+
+The proofs begin once the files' lines are read, and stop at the list, before it's printed. They don't say that a run ends, or that it ends without a fault or a panic.
 
 ## What's checked at run time
-- What's listed as a page is 74 to 198 steps wide.
+- What a scan lists as a page is 74 to 198 steps wide.
+- The sensors have read all of a page before it's retaken.
 - The simulator checks that the glass, the lamp and the labels are used properly.
 
 ## What's only tested
@@ -91,11 +141,12 @@ The proofs stop at the catalog, before it's printed. They don't say that a scan 
   - A frame on a page has that page's polarity, even if it's doubtful and another kind of film is in its picture. That's on film with at least 48 levels between clear and dense, and noise of up to 4.
   - On film with as little as 24 levels between clear and dense, and noise of up to 4, no page is passed over or cut, with or without fog.
 - **How little it reverses.** It doesn't without splices, and it takes back at most 6 steps for each splice.
+- **The rest of a retake.** That covers reading the list and the corrections, the refusals, skipping groups that are done, and a retaken page's film and lamp. Rounds of drawn corrections, with jams and a stuck glass, are compared with a slow model, and corrections that were accepted have to be accepted again on the list that they gave.
 - That a working machine gets to the end of the reel, the printing of the list, and the rest of the simulator.
 
 On a million invented pages, 93.2% were found to within 12 steps, and 6.5% were flagged, mostly for fog, overlaps or width. The other 0.23% got wrong edges with no flag, mostly where two overlapping pages fit in one picture. 20 pages of ordinary width weren't whole in any picture. Nearly all of those had a false boundary next to a hidden one, such as a wide gutter beside an overlap.
 
-That scan took about 5 seconds and 140 MB. A real reel has about a thousand pages.
+That scan took about 5 seconds and 140 MB. Retaking its doubtful stretches takes a little less time, and 250 MB. A real reel has about a thousand pages.
 
 Thin film is harder than the tests show. Of a million pages with 45 to 90 levels between clear and dense, and a band of fog up to 30 steps wide on 30% of them, 47 got wrong edges or were only partly flagged, and 2 were cut. With fog on half of the pages, a few in 100,000 were passed over at 16 levels, and 1.4% at 8.
 
@@ -103,3 +154,5 @@ With noise of 7 or more, most pages are flagged, and an edge that isn't may be 2
 
 ## The code
 `rig` declares the machine. `reel`, `optics`, `simulator` and `invent` simulate it, and the finder sees none of them. Readings go through `columns` and `haze` into `track`, and on through `breaks`, `boundaries` and `planner`. `scan` acts on the verdicts, through `drive` and `exposure`, and records them in `catalog`. `coverage` is only for proofs.
+
+For a retake, `readback` reads the list into a `listing`, and `revision` checks the `corrections` against it. `retake` takes the pictures, and `revision` puts them in the list. `report` prints both commands' lists.
