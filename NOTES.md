@@ -1,17 +1,19 @@
 # Notes
 
 ## Open questions
-None. The owner has settled the earlier ones as the program stands, and README.md gives those limits.
+- What should `resume` do when a retake has put a row beyond the `# incomplete` step? The ticket asks for LIST's rows and then the new ones, but there that order can break rule 1, and starting after the row can break rule 6. For now the new rows go among LIST's by position, and no picture is taken at a position that a row already has. So a page that was retaken there is listed twice, unless both pictures would have the same position.
 
 ## Rules that must always hold
-1. The positions of a list's rows strictly increase, however many retakes and faults there have been.
-2. Each picture's number is in the list exactly once, as a row or retired, however many retakes and faults there have been.
+1. The positions of a list's rows strictly increase, however many retakes, resumes and faults there have been.
+2. Each picture's number is in the list exactly once, as a row or retired, however many retakes, resumes and faults there have been.
 3. A stretch with unclear boundaries is flagged, and is covered by overlapping captures. They reach 96 steps beyond it, or 128 where it touches a page. A page of up to 192 steps that lies within that reach is whole in one of them.
-4. The film never moves while the glass is closed, in a scan or a retake.
+4. The film never moves while the glass is closed, in a scan, a retake or a resume.
 5. A picture is taken only with the film flat under the glass, and stopped at the position that's listed.
-6. A scan passes over no page: film goes uncaptured only where the sensors saw nothing on it. A retake goes by the corrections instead, whatever the sensors see.
-7. The film reverses only to take back an overrun of the motor, in a scan or a retake.
+6. A scan passes over no page, even if it's resumed: film goes uncaptured only where the sensors saw nothing on it. A retake goes by the corrections instead, whatever the sensors see.
+7. The film reverses only to take back an overrun of the motor, in a scan, a retake or a resume.
 8. A row leaves the list only when every page of its group is whole in a new picture.
+9. Every row and retired number of a resume's LIST is in the new list, unchanged.
+10. `retake` accepts any list that `resume` prints.
 
 ## Other rules
 - The polarity is decided for each frame, since a splice may join negative film to positive. A doubtful frame has that of its own slice, or of the nearest picture if the slice shows no more than noise.
@@ -24,8 +26,12 @@ None. The owner has settled the earlier ones as the program stands, and README.m
 - The lamp brings the brightest reading to 240 of 255, and goes up to 800%. It's metered on the page, or in doubt on the whole picture.
 - The film is jammed if 16 moves don't get it to where it should be. A stuck glass isn't tried again.
 - The camera is simulated, so no image files are written.
-- A retake takes a list as malformed unless `scan` or `retake` could have printed it like that. Each row is centered and at most 256 steps wide, and the doubtful lines, the retired runs and the summary's counts agree with the rows. Lines may end in CR LF, and the last needs no line end.
+- A retake or a resume takes a list as malformed unless the program could have printed it like that. Each row is centered and at most 256 steps wide, and the doubtful lines, the retired runs and the summary's counts agree with the rows. Lines may end in CR LF, and the last needs no line end.
 - A group's page "is a `retaken` row" if one has the same START and END. A group that's done still has its lines checked, but isn't checked against the rows or the other groups.
 - The film between two rows that don't touch belongs to neither. It needs no page or blank, and it ends a run of uncovered steps.
 - A blank may overlap a page, lie outside its group's rows or go past the reel's end.
 - A retake winds no further than its last page. If the glass sticks after a picture, that picture counts, and the exit code is 1 even if it was the last.
+- A resume judges the film on the way to its step just as a scan does, so it goes on as that scan would have. The rest of a doubtful stretch stays doubtful, even if it's as wide as a page, or its first part has been retaken.
+- If a resume's step is inside a page, as it may be with another reel's LIST, the rest of that page is doubtful. If doubt touches LIST's last row, and that's a page or a retaken page, the slice there is 1 step wide.
+- A doubtful line names consecutive numbers. So a stretch that's resumed after a retake has used some gets two lines, and counts as two in the summary. A retake still takes it as one, and a group has to have both parts.
+- A resume refuses a LIST that doesn't leave a frame number for each step still to be scanned. The numbers end at 2^63 - 2.
