@@ -1,0 +1,34 @@
+// What earlier runs have done on a reel, and so which pictures a scan still has to take.
+import ./listing { Listing }
+import ./refusal { Refusal }
+
+// The scan that made `list` had dealt with all the film before `from`.
+pub type Progress { pub readonly list: Listing, pub readonly from: Int }
+
+pub fn Progress.at_start() -> Progress { Progress { list: Listing([], 0, none), from: 0 } }
+
+pub fn Progress.new(take list: Listing, reel_length: Int) -> Progress {
+  from = list.incomplete?.from else fail Refusal {
+    line: none,
+    reason: "the list has no incomplete line, so there's nothing to resume",
+  }
+
+  if from > reel_length {
+    fail Refusal { line: none, reason: "step {from} is past the reel's end, at {reel_length}" }
+  }
+
+  // It's too late to refuse once the film has moved, and there may be a frame for every step.
+  if reel_length - from >= Int.max_value() - list.highest {
+    fail Refusal { line: none, reason: "there may be too few frame numbers left" }
+  }
+
+  Progress { list, from }
+}
+
+// A retake may have put rows beyond `from`. The picture at such a row's position has been taken
+// already, and a list can't have two rows at one position.
+pub fn Progress.needs_picture_at(self, position: Int) -> Bool {
+  rows = @list.rows
+  position >= @from
+    and rows.get(rows.partition_point(row => row.position < position))?.position != position
+}
