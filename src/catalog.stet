@@ -1,4 +1,5 @@
-// The record of what has been captured. It accounts for the film in order, a stretch at a time.
+// The record of what has been captured. It accounts for the film in order, a stretch at a time,
+// from the reel's start. So in a resumed scan, it also has the frames that needed no new picture.
 import ./rig { Lamp, Polarity, overlap_stride, view_width, widest_page }
 
 pub type Kind = page | doubtful | retaken
@@ -65,15 +66,20 @@ pub fn Catalog.pass_over(edit self, length: Size) {
   @done += length
 }
 
-pub fn Catalog.next_number(self) -> Int { @frames.size + 1 }
-
 // Where to stop to capture the next `width` steps.
 pub fn Catalog.next_position(self, width: Size) -> Int { @done + width / 2 }
 
 // Whether a slice of one step has to come before a frame of this kind.
 pub fn Catalog.needs_edge_before(self, kind: Kind) -> Bool {
-  last = @frames.last() else return false
-  last.end == @done and last.kind != kind and (last.kind is :page or last.end - last.start > 1)
+  needs_edge_after(@frames, @done, kind)
+}
+
+// The same, for a frame that starts at `start` and follows these.
+pub fn needs_edge_after(frames: [Frame], start: Int, kind: Kind) -> Bool {
+  last = frames.last() else return false
+  last.end == start
+    and (last.kind is :doubtful) != (kind is :doubtful)
+    and (last.kind is not :doubtful or last.end - last.start > 1)
 }
 
 pub fn Catalog.add(edit self, kind: Kind, width: Size, polarity: Polarity, lamp: Lamp) {
@@ -88,7 +94,7 @@ pub fn Catalog.add(edit self, kind: Kind, width: Size, polarity: Polarity, lamp:
     and frame.end == @done
 
   @frames.push(Frame {
-    number: @next_number(),
+    number: @frames.size + 1,
     position: @next_position(width),
     start: @done,
     end: @done + width,

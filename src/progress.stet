@@ -1,4 +1,5 @@
 // What earlier runs have done on a reel, and so which pictures a scan still has to take.
+import ./catalog { Frame }
 import ./listing { Listing }
 import ./refusal { Refusal }
 
@@ -6,6 +7,8 @@ import ./refusal { Refusal }
 pub type Progress { pub readonly list: Listing, pub readonly from: Int }
 
 pub fn Progress.at_start() -> Progress { Progress { list: Listing([], 0, none), from: 0 } }
+
+pub spec fn Progress.is_at_start(self) -> Bool { @from == 0 and @list.highest == 0 }
 
 pub fn Progress.new(take list: Listing, reel_length: Int) -> Progress {
   from = list.incomplete?.from else fail Refusal {
@@ -31,4 +34,8 @@ pub fn Progress.needs_picture_at(self, position: Int) -> Bool {
   rows = @list.rows
   position >= @from
     and rows.get(rows.partition_point(row => row.position < position))?.position != position
+}
+
+pub spec fn Progress.new_positions(self, frames: [Frame]) -> [Int] {
+  frames.filter(frame => @needs_picture_at(frame.position)).map(frame => frame.position)
 }

@@ -1,4 +1,3 @@
-import ./catalog { Frame }
 import ./listing { Incomplete }
 
 fn jammed_from(from: Int) -> Incomplete { Incomplete { from, fault: :jammed } }

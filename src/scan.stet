@@ -1,28 +1,42 @@
 // Runs a reel through the machine, and captures what's on it.
-import ./catalog { Catalog, Frame, Kind }
+//
+// A verdict depends on the film before it, and a fault may have come in the middle of one. So a
+// resumed scan judges the film from the reel's start again, as it winds past, and just leaves out
+// the pictures that earlier runs took.
+import ./catalog { Catalog, Frame, Kind, needs_edge_after }
 import ./columns { polarity_between }
 import ./coverage { misses_nothing }
 import ./drive { Drive, Fault, follows_encoder, follows_targets, open_glass }
 import ./exposure { lamp_for }
 import ./planner { Planner }
+import ./progress { Progress }
 import ./rig {
   Machine, Polarity, Reading, overlap_stride, sensor_lead, threaded_position, view_width,
 }
 import ./track { Track }
 
-// After a fault, the catalog has the frames that were captured before it. `seen` has every
-// reading that the sensors gave, in order.
+// After a fault, the catalog has the frames that were captured before it. `position` is where the
+// film stopped, and `seen` has every reading that the sensors gave, in order.
 pub data Outcome {
   catalog: Catalog,
+  position: Int,
   steps_reversed: Int,
   fault: Fault?,
   seen: ProofOnly<List<Reading>>,
 }
 
-type Run { drive: Drive, track: Track, planner: Planner, catalog: Catalog }
+// `highest` is the number of the latest picture.
+type Run {
+  progress: read Progress,
+  drive: Drive,
+  track: Track,
+  planner: Planner,
+  catalog: Catalog,
+  highest: Int,
+}
 
 // These claims hold whatever the machine answers, and so on any reel and after any slip or fault.
-pub fn scan_reel() -> Outcome {
+pub fn scan_reel(progress: Progress = Progress.at_start()) -> Outcome {
   // The film never moves unless the glass has said that it's open.
   claim before Machine.wind(_) { last Machine.move_glass(_) returned :open }
 
@@ -50,9 +64,16 @@ pub fn scan_reel() -> Outcome {
     result.catalog.done == result.seen.size and has_read_sensors_from(result.catalog.done)
   }
 
-  // The list has exactly the pictures that were taken. So, by the catalog's own claims, their
-  // positions strictly increase, and no number is used twice.
-  claim lists_every_capture([], result.catalog.frames)
+  // A new scan's list has exactly the pictures that were taken. So, by the catalog's own claims,
+  // their positions strictly increase, and no number is used twice.
+  claim if progress.is_at_start() {
+    result.catalog.frames.map(frame => (frame.number, frame.position))
+      == Machine.capture.calls.map(call => (call.args.number, call.args.position))
+  }
+
+  // Any scan takes just the pictures that are still needed, and numbers them on from the highest.
+  claim lists_every_capture(progress, [], result.catalog.frames)
+  claim are_numbered_after(progress.list.highest)
 
   // Film is passed over only if it was judged blank, and a capture is flagged unless it was judged
   // to be that whole page.
@@ -66,15 +87,18 @@ pub fn scan_reel() -> Outcome {
   }
 
   var run = Run {
+    progress,
     drive: Drive.new(),
     track: Track.new(),
     planner: Planner.new(),
     catalog: Catalog.new(),
+    highest: progress.list.highest,
   }
 
   var fault: Fault? = none
   run.capture_all() catch e { fault = e }
   Outcome {
+    position: run.drive.position,
     steps_reversed: run.drive.steps_reversed,
     catalog: take run.catalog,
     fault,
@@ -82,11 +106,23 @@ pub fn scan_reel() -> Outcome {
   }
 }
 
-// Whether `now` is `before`, and then a frame for each picture that was taken, with its label.
-spec fn lists_every_capture(before: [Frame], now: [Frame]) -> Bool {
-  now.map(frame => (frame.number, frame.position))
-    == before.map(frame => (frame.number, frame.position))
-      + Machine.capture.calls.map(call => (call.args.number, call.args.position))
+// Whether the frames that need pictures are those of `before`, and then one for each that was
+// taken.
+spec fn lists_every_capture(progress: Progress, before: [Frame], now: [Frame]) -> Bool {
+  progress.new_positions(now)
+    == progress.new_positions(before) + Machine.capture.calls.map(call => call.args.position)
+}
+
+spec fn are_numbered_after(highest: Int) -> Bool {
+  every at, call in Machine.capture.calls { call.args.number == highest + at + 1 }
+}
+
+// Whether the change from `before` records just the pictures that were taken.
+spec fn Run.records_captures(self, before: Run) -> Bool {
+  @progress == before.progress
+    and lists_every_capture(@progress, before.catalog.frames, @catalog.frames)
+    and are_numbered_after(before.highest)
+    and @highest == before.highest + Machine.capture.calls.size
 }
 
 // Whether the sensors have been read since the film last moved, with the camera here or beyond.
@@ -111,12 +147,12 @@ spec fn Run.is_in_order(self) -> Bool {
 spec fn Run.follows_machine(self, before: Run) -> Bool {
   follows_encoder(before.drive.position, @drive.position)
     and follows_targets(before.drive.target, @drive.target)
-    and lists_every_capture(before.catalog.frames, @catalog.frames)
+    and @records_captures(before)
 }
 
 fn Run.capture_all(edit self) {
   proved require @is_in_order() and @drive.position < 0
-  claim lists_every_capture(old @catalog.frames, @catalog.frames)
+  claim @records_captures(old self)
   claim misses_nothing(@catalog.frames, @track.seen, @catalog.done)
   claim if succeeds {
     @catalog.done == @track.seen.size and has_read_sensors_from(@catalog.done)
@@ -140,11 +176,17 @@ fn Run.capture_all(edit self) {
         proof coverage.after_passing_over(@catalog.frames, @track.seen, done, ahead, length)
         @catalog.pass_over(length)
       }
-      :page(_, _) if @catalog.needs_edge_before(:page) => @cover(1)  // The rest is judged again.
+      :page(_, _) if @needs_edge_before(:page) => @cover(1)  // The rest is judged again.
+      :page(width, _) if done < @progress.from < done + width => @cover(width)
       :page(width, polarity) => @capture_page(width, polarity)
       :doubt(length) => @cover(length)
     }
   }
+}
+
+// A retake may have changed the list's last row, so it needn't be the catalog's.
+fn Run.needs_edge_before(self, kind: Kind) -> Bool {
+  @catalog.needs_edge_before(kind) or needs_edge_after(@progress.list.rows, @catalog.done, kind)
 }
 
 fn Run.read_sensors(edit self) {
@@ -162,7 +204,8 @@ fn Run.capture_page(edit self, width: rig.PageWidth, polarity: Polarity) {
   claim @follows_machine(old self) and misses_nothing(@catalog.frames, @track.seen, @catalog.done)
   claim if succeeds { @is_in_order() }
 
-  @drive.stop_at(@catalog.next_position(width))
+  position = @catalog.next_position(width)
+  if @progress.needs_picture_at(position) { @drive.stop_at(position) }
   lamp = lamp_for(@track.between(@catalog.done, @catalog.done + width))
   @capture(:page, width, polarity, lamp)
 }
@@ -180,14 +223,12 @@ fn Run.cover(edit self, length: planner.Length) {
     invariant @is_in_order() and @follows_machine(old self)
     invariant left >= 0 and @catalog.done + left == old @catalog.done + length <= @track.seen.size
 
-    width = if @catalog.needs_edge_before(:doubtful) {
-      1
-    } else {
-      left / left.ceil_div(overlap_stride)
-    }
+    var width = if @needs_edge_before(:doubtful) { 1 } else { left / left.ceil_div(overlap_stride) }
 
+    // The new frames take up just where the earlier runs left off.
+    if @catalog.done < @progress.from { width = min(width, @progress.from - @catalog.done) }
     position = @catalog.next_position(width)
-    @drive.stop_at(position)
+    if @progress.needs_picture_at(position) { @drive.stop_at(position) }
 
     // A page may be anywhere in the picture, so all of it is metered.
     @read_sensors()
@@ -202,18 +243,26 @@ fn Run.cover(edit self, length: planner.Length) {
 fn Run.capture(edit self, kind: Kind, width: Size, polarity: Polarity, lamp: rig.Lamp) {
   proved require catalog.fits(kind, width) and @catalog.done + width <= @track.seen.size
   proved require not @catalog.needs_edge_before(kind) or (kind is :doubtful and width == 1)
-  proved require @drive.position == @catalog.done + width / 2
+  proved require if @progress.needs_picture_at(@catalog.done + width / 2) {
+    @drive.position == @catalog.done + width / 2
+  }
+
   proved require misses_nothing(@catalog.frames, @track.seen, @catalog.done)
   claim misses_nothing(@catalog.frames, @track.seen, @catalog.done)
-  claim lists_every_capture(old @catalog.frames, @catalog.frames)
+  claim @records_captures(old self)
   claim if succeeds { @catalog.done == old @catalog.done + width }
 
-  @drive.photograph(@catalog.next_number(), lamp)
+  is_needed = @progress.needs_picture_at(@catalog.next_position(width))
+  if is_needed {
+    @drive.photograph(@highest + 1, lamp)
+    @highest += 1
+  }
+
   @catalog.add(kind, width, polarity, lamp)
   proof coverage.after_capturing(
     old @catalog.frames,
     @track.seen,
     @catalog.frames[@catalog.frames.size - 1],
   )
-  open_glass()
+  if is_needed { open_glass() }
 }

@@ -1,5 +1,6 @@
 import ./catalog { Frame }
 import ./films { invented, readings_of, reel_of }
+import ./listing { Incomplete, Listing }
 import ./simulator { Picture, Simulator }
 
 data Move { steps: Int, reached: Int }
@@ -133,6 +134,32 @@ test "nothing moves if the glass won't open at the start"
   Machine.move_glass.answer_next(:closed)
   expect scan_reel().fault == :glass_not_open
   expect Machine.wind never called
+}
+
+// Returns the number and position of each picture that's taken from this step on.
+fn pictures_from(from: Int, description: Str) -> List<(Int, Int)> {
+  film = reel_of(description)
+  earlier = Progress(Listing([], 7, Incomplete { from, fault: :jammed }), film.length)
+  var machine = Simulator.new(film)
+  outcome = with Machine = edit machine { scan_reel(earlier) }
+  expect outcome.fault is none and machine.steps_reversed == 0
+  machine.pictures.map(picture => (picture.number, picture.position))
+}
+
+test "a resumed scan stops at no frame on the way, and numbers the rest on from the highest" {
+  // Stopping at the first page would take back this splice's overrun.
+  description = "gap 40; splice 2 49; page 100; gap 40; page 100; gap 40; page 100; gap 40"
+  expect pictures_from(each(141, 160, 179), description) == [(8, 230), (9, 370)]
+  expect pictures_from(each(421, 460), description).is_empty()
+}
+
+test "a scan that's resumed in doubt goes on in doubt, though the rest is as wide as a page" {
+  description = "gap 10; page 140; overlap 30; page 140; gap 20; page 100; gap 10"
+  expect pictures_from(135, description) == [(8, 166), (9, 229), (10, 330)]
+}
+
+test "a scan that's resumed inside a page covers the rest of it" {
+  expect pictures_from(100, "gap 10; page 178; gap 20") == [(8, 122), (9, 166)]
 }
 
 // The remaining tests compare a scan with the description, which the finder never sees.
