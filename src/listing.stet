@@ -1,4 +1,4 @@
-// A position list, as a retake reads and revises it.
+// A position list, as a retake or a resume reads and revises it.
 import ./catalog { Frame }
 import ./drive { Fault }
 import ./spans { Span, gaps, is_in_any }

@@ -1,12 +1,14 @@
-// The command. It puts a reel on the simulated machine, scans it or retakes some of its pages, and
-// prints the position list.
+// The command. It puts a reel on the simulated machine, scans it, resumes a scan or retakes some of
+// its pages, and prints the position list.
 import cli
 import io
 import ./corrections
 import ./invent
+import ./progress { Progress }
 import ./readback
 import ./reel
 import ./report
+import ./resume
 import ./retake
 import ./revision { Revision }
 import ./rig { Machine }
@@ -15,7 +17,8 @@ import ./simulator { Simulator }
 
 // Finds the pages on simulated microfilm, and stops each one under the camera.
 type Command =
-  | scan(reel: cli.File?)  // scan the reel that a file or standard input describes
+  | scan(reel: cli.File?)                   // scan the reel that a file or standard input describes
+  | resume(reel: cli.File, list: cli.File)  // carry on with an incomplete scan
   // retake pages from their true edges
   | retake(reel: cli.File, list: cli.File, corrections: cli.File)
   | invent(Invention)  // print the description of a made-up reel
@@ -32,6 +35,7 @@ fn main() -> u8 {
   command = cli.read<Command>("framefinder") catch e { return cli.report(e) }
   match command {
     :scan(file) => run_scan(file?.path())
+    :resume(reel_file, list_file) => run_resume(reel_file, list_file)
     :retake(reel_file, list_file, fixes_file) => run_retake(reel_file, list_file, fixes_file)
     :invent(invention) => run_invent(invention)
   }
@@ -52,6 +56,27 @@ fn run_scan(path: Path?) -> u8 {
   io.report(1, "framefinder: {fault.message}, so the list is incomplete")
 }
 
+fn run_resume(reel_file: cli.File, list_file: cli.File) -> u8 {
+  (description, listed) = {
+    (io.read(reel_file.path()), io.read(list_file.path()))
+  } catch e {
+    return io.report(2, "framefinder: {e}")
+  }
+
+  film = reel.parse(description) catch bad { return report_bad_reel(reel_file, bad) }
+  progress = Progress(readback.parse(listed), film.length) catch e {
+    return io.report(2, "framefinder: {list_file}: {e}")
+  }
+
+  outcome = with Machine = Simulator.new(film) { resume.resume_scan(progress) }
+  io.with_stdout(add => report.write_listing(outcome.list, outcome.steps_reversed, add)) catch e {
+    return report_lost_output(e)
+  }
+
+  incomplete = outcome.list.incomplete else return 0
+  io.report(1, "framefinder: {incomplete.fault.message}, so the list is incomplete")
+}
+
 fn run_retake(reel_file: cli.File, list_file: cli.File, fixes_file: cli.File) -> u8 {
   (description, listed, fixes) = {
     (io.read(reel_file.path()), io.read(list_file.path()), io.read(fixes_file.path()))
@@ -59,10 +84,7 @@ fn run_retake(reel_file: cli.File, list_file: cli.File, fixes_file: cli.File) ->
     return io.report(2, "framefinder: {e}")
   }
 
-  film = reel.parse(description) catch bad {
-    return io.report(2, "framefinder: {reel_file}: line {bad.number}: {bad.problem.message}")
-  }
-
+  film = reel.parse(description) catch bad { return report_bad_reel(reel_file, bad) }
   list = readback.parse(listed) catch e { return io.report(2, "framefinder: {list_file}: {e}") }
   revision = Revision(list, corrections.parse(fixes, film.length)) catch e {
     return io.report(2, "framefinder: {fixes_file}: {e}")
@@ -83,6 +105,10 @@ fn run_invent(invention: Invention) -> u8 {
   }
 
   0
+}
+
+fn report_bad_reel(file: cli.File, bad: reel.BadLine) -> u8 {
+  io.report(2, "framefinder: {file}: line {bad.number}: {bad.problem.message}")
 }
 
 fn report_lost_output(error: io.Error) -> u8 {

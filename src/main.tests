@@ -281,3 +281,164 @@ test "a retake's refusal names the file, and any line" with scenarios {
     expect run_command("retake one x fix.txt") == refused("\"x\": no such file or folder")
   })
 }
+
+// The reel has semicolons between its lines, and `rows` has no header.
+fn resume_with(description: Str, rows: Str) -> CommandResult {
+  write_file("reel.txt", description.replace(";", "\n"))
+  write_file("list.tsv", "{header}{rows}\n")
+  run_command("resume reel.txt list.tsv")
+}
+
+const plain_reel: Str = "negative 220 40 0; gap 300; page 140; gap 25; page 150; gap 25; page 130; gap 30; page 145; gap 300"
+
+const jammed_list: Str = """
+  1\t370\t299\t441\tnegative\t109\tpage
+  2\t540\t464\t616\tnegative\t109\tpage
+  # 2 pages, 0 doubtful stretches, 4 steps reversed
+  # incomplete from 639: the film is jammed
+  """
+
+const finished_list: Str = """
+  1\t370\t299\t441\tnegative\t109\tpage
+  2\t540\t464\t616\tnegative\t109\tpage
+  3\t705\t639\t771\tnegative\t109\tpage
+  4\t872\t799\t946\tnegative\t109\tpage
+  # 4 pages, 0 doubtful stretches, 0 steps reversed
+  """
+
+const mixed_reel: Str = """
+  negative 220 40 0; gap 300; page 130; overlap 30; page 141; gap 25; page 150; gap 40
+  positive 160 20 0; gap 40; page 140; gap 90; page 230; gap 90; page 135; gap 300
+  """
+
+const stuck_list: Str = """
+  1\t329\t299\t359\tnegative\t109\tdoubtful
+  2\t389\t359\t420\tnegative\t109\tdoubtful
+  3\t450\t420\t481\tnegative\t109\tdoubtful
+  4\t511\t481\t542\tnegative\t109\tdoubtful
+  5\t641\t565\t717\tnegative\t109\tpage
+  # doubtful from 299 to 542: frames 1 to 4
+  # 1 page, 1 doubtful stretch, 0 steps reversed
+  # incomplete from 717: the glass won't open
+  """
+
+test "a jammed scan is resumed, and only this run's reversing is counted" with scenarios {
+  with_tool(() => {
+    expect resume_with(plain_reel, jammed_list)
+      == CommandResult { stdout: "{header}{finished_list}\n" }
+  })
+}
+
+test "a resumed list has the doubtful stretches of both runs" with scenarios {
+  expected = """
+    1\t329\t299\t359\tnegative\t109\tdoubtful
+    2\t389\t359\t420\tnegative\t109\tdoubtful
+    3\t450\t420\t481\tnegative\t109\tdoubtful
+    4\t511\t481\t542\tnegative\t109\tdoubtful
+    5\t641\t565\t717\tnegative\t109\tpage
+    6\t866\t795\t937\tpositive\t150\tpage
+    7\t1054\t1025\t1083\tpositive\t150\tdoubtful
+    8\t1112\t1083\t1141\tpositive\t150\tdoubtful
+    9\t1170\t1141\t1199\tpositive\t150\tdoubtful
+    10\t1228\t1199\t1257\tpositive\t150\tdoubtful
+    11\t1413\t1345\t1482\tpositive\t150\tpage
+    # doubtful from 299 to 542: frames 1 to 4
+    # doubtful from 1025 to 1257: frames 7 to 10
+    # 3 pages, 2 doubtful stretches, 0 steps reversed
+    """
+
+  with_tool(() => {
+    expect resume_with(mixed_reel, stuck_list) == CommandResult { stdout: "{header}{expected}\n" }
+  })
+}
+
+test "a resume keeps the retakes, and numbers on from a retired number" with scenarios {
+  rows = """
+    6\t365\t300\t430\tnegative\t109\tretaken
+    7\t470\t400\t541\tnegative\t109\tretaken
+    5\t641\t565\t717\tnegative\t109\tpage
+    # retired: frames 1 to 4
+    # retired: frame 8
+    # 3 pages, 0 doubtful stretches, 0 steps reversed
+    # incomplete from 717: the glass won't open
+    """
+  expected = """
+    6\t365\t300\t430\tnegative\t109\tretaken
+    7\t470\t400\t541\tnegative\t109\tretaken
+    5\t641\t565\t717\tnegative\t109\tpage
+    9\t866\t795\t937\tpositive\t150\tpage
+    10\t1054\t1025\t1083\tpositive\t150\tdoubtful
+    11\t1112\t1083\t1141\tpositive\t150\tdoubtful
+    12\t1170\t1141\t1199\tpositive\t150\tdoubtful
+    13\t1228\t1199\t1257\tpositive\t150\tdoubtful
+    14\t1413\t1345\t1482\tpositive\t150\tpage
+    # doubtful from 1025 to 1257: frames 10 to 13
+    # retired: frames 1 to 4
+    # retired: frame 8
+    # 5 pages, 1 doubtful stretch, 0 steps reversed
+    """
+
+  with_tool(() => {
+    expect resume_with(mixed_reel, rows) == CommandResult { stdout: "{header}{expected}\n" }
+  })
+}
+
+test "a second fault takes the place of the first" with scenarios {
+  description = plain_reel.replace("page 130", "stuck-glass; page 130")
+  expected = """
+    1\t370\t299\t441\tnegative\t109\tpage
+    2\t540\t464\t616\tnegative\t109\tpage
+    3\t705\t639\t771\tnegative\t109\tpage
+    # 3 pages, 0 doubtful stretches, 0 steps reversed
+    # incomplete from 771: the glass won't open
+    """
+
+  with_tool(() => {
+    expect resume_with(description, jammed_list.replace("4 steps", "0 steps")) == CommandResult {
+      exit_code: 1,
+      stdout: "{header}{expected}\n",
+      stderr: "framefinder: the glass won't open, so the list is incomplete\n",
+    }
+  })
+}
+
+test "a jam on the way keeps the old step" with scenarios {
+  expected = stuck_list.replace("the glass won't open", "the film is jammed")
+  with_tool(() => {
+    expect resume_with(mixed_reel.replace("page 130", "jam; page 130"), stuck_list)
+      == CommandResult {
+        exit_code: 1,
+        stdout: "{header}{expected}\n",
+        stderr: "framefinder: the film is jammed, so the list is incomplete\n",
+      }
+  })
+}
+
+test "a list may be resumed from the reel's end, but not from past it" with scenarios {
+  description = "negative 220 40 0; gap 300; page 140; gap 25; page 150"
+  expected = """
+    1\t370\t299\t441\tnegative\t109\tpage
+    2\t540\t464\t616\tnegative\t109\tpage
+    # 2 pages, 0 doubtful stretches, 0 steps reversed
+    """
+  rows = "{expected}\n# incomplete from 616: the glass won't open"
+
+  with_tool(() => {
+    expect resume_with("{description}; gap 1", rows)
+      == CommandResult { stdout: "{header}{expected}\n" }
+    expect resume_with(description, rows)
+      == refused("list.tsv: step 616 is past the reel's end, at 615")
+  })
+}
+
+test "a resume's refusal names the file" with scenarios {
+  with_tool(() => {
+    expect resume_with(plain_reel, finished_list)
+      == refused("list.tsv: the list has no incomplete line, so there's nothing to resume")
+    expect resume_with(plain_reel, jammed_list.replace("2\t540", "1\t540"))
+      == refused("list.tsv: line 3: frame 1 is listed twice")
+    expect resume_with("gap 5; page 0", jammed_list)
+      == refused("reel.txt: line 2: a width has to be at least 1")
+    expect run_command("resume one x") == refused("\"x\": no such file or folder")
+  })
+}

@@ -1,4 +1,4 @@
-// Reads a position list back. Anything that scan or retake couldn't have printed is refused, since
+// Reads a position list back. Anything that the program couldn't have printed is refused, since
 // a list that has lost a line could get a number used twice.
 import ./catalog { Frame, Kind }
 import ./drive { Fault }
