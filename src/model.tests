@@ -1,11 +1,14 @@
-// Compares rounds of retakes with a slow model that's written from the ticket's words alone.
+// Compares rounds of retakes with a slow model that's written from the ticket's words alone, and
+// rounds of resumes with a scan that nothing interrupted.
 import random
 import ./catalog { Frame }
 import ./corrections
 import ./films { invented, readings_of, reel_of }
 import ./listing { Listing }
+import ./progress { Progress }
 import ./readback
 import ./report
+import ./resume
 import ./retake
 import ./revision { Revision }
 import ./rig { Machine, Reading }
@@ -180,9 +183,13 @@ fn run(description: Str, list: Listing, fixes: [Fix]) -> (Listing, List<Picture>
   revision = Revision(list, corrections.parse(text_of(fixes), film.length)) catch _ { return none }
   var machine = Simulator.new(film)
   outcome = with Machine = edit machine { retake.retake_pages(revision) }
+  (read_back(outcome.list, outcome.steps_reversed), machine.pictures)
+}
+
+fn read_back(list: Listing, steps_reversed: Int) -> Listing {
   var printed = List<u8>()
-  report.write_listing(outcome.list, outcome.steps_reversed, line => printed.extend(line))
-  (readback.parse(printed), machine.pictures)
+  report.write_listing(list, steps_reversed, line => printed.extend(line))
+  readback.parse(printed)
 }
 
 test "retakes agree with the model, and can always be run again" (seed: u32) {
@@ -215,5 +222,95 @@ test "retakes agree with the model, and can always be run again" (seed: u32) {
       == model.retired
     list = revised
     is_rerun = rng.chance(0.6)
+  }
+}
+
+fn scanned(description: Str) -> Listing {
+  outcome = with Machine = Simulator.new(reel_of(description)) { scan.scan_reel() }
+  var printed = List<u8>()
+  report.write_scan(outcome, line => printed.extend(line))
+  readback.parse(printed)
+}
+
+// Checks what holds of every resume. The new list comes back by way of its printed form.
+fn resumed(description: Str, list: Listing) -> Listing {
+  film = reel_of(description)
+  progress = Progress(list, film.length)
+  var machine = Simulator.new(film)
+  outcome = with Machine = edit machine { resume.resume_scan(progress) }
+  continued = read_back(outcome.list, outcome.steps_reversed)
+  expect continued.rows.filter(row => row.number <= list.highest) == list.rows
+  expect continued.retired() == list.retired()
+  added = continued.rows.filter(row => row.number > list.highest)
+  expect added.all(row => row.start >= progress.from)
+  expect machine.pictures
+    == added.map(row => Picture { number: row.number, position: row.position, lamp: row.lamp })
+  continued
+}
+
+// A fault may come in the middle of any of these: overlaps, a foldout, fog and pages that touch.
+const troubled_pages: Str = """
+  page 130
+  overlap 30
+  page 140
+  page 150
+  page 300
+  gap 20
+  fog 200
+  page 140
+  gap 30
+  page 100
+  """
+
+test "however often it's resumed, a scan gives the list that it would have given" (seed: u32) {
+  var rng = random.new(seed)
+  description = "{invented(8, seed)}{troubled_pages}"
+  var list = scanned(draw_trouble(description, edit rng).0)
+  while list.incomplete is not none { list = resumed(draw_trouble(description, edit rng).0, list) }
+
+  expect list == scanned(description)
+}
+
+test "a scan can be resumed after each of its pictures" (seed: u32) {
+  description = "{invented(3, seed)}{troubled_pages}"
+  sticking = "stuck-glass\n{description}"
+  var list = scanned(sticking)
+  while list.incomplete is not none { list = resumed(sticking, list) }
+
+  expect list == scanned(description)
+}
+
+// The drawn retakes often put a row beyond the step at which the scan is to be resumed.
+test "whatever is retaken between resumes, no page is passed over or listed in part" (seed: u32) {
+  var rng = random.new(seed)
+  description = "{invented(2, seed)}{troubled_pages}"
+  length = reel_of(description).length
+  whole = scanned(description).rows
+  sticking = "stuck-glass\n{description}"
+  var list = scanned(sticking)
+  while list.incomplete is some(incomplete) {
+    from = incomplete.from
+    var revised = copy list
+    if not list.rows.is_empty() {
+      var fix = draw_fix(list.rows.last_items(5), length, edit rng)
+      if whole.first_where(row => row.start >= from + rng.below(200)) is some(later)
+          and rng.chance(0.3) {
+        fix.pages.push(Steps { start: later.start, end: later.end })
+      }
+
+      if run(description, list, [fix]) is some((retaken, _)) { revised = retaken }
+    }
+
+    list = resumed(sticking, revised)
+    to = list.incomplete?.from else length
+    for row in whole.filter(row => from <= row.position < to) {
+      // In doubt, the slices may differ, but no step is more than half a slice from a picture.
+      reach = if row.kind is :page { 0 } else { 32 }
+      expect list.rows.any(other => (other.position - row.position).abs() <= reach)
+    }
+
+    for row in list.rows.filter(row => row.number > revised.highest and row.kind is :page) {
+      expect whole.any(other => Frame { ..other, number: row.number } == row)
+    }
   }
 }
