@@ -25,7 +25,7 @@ pub type Catalog { pub readonly frames: List<Frame> = [], pub readonly done: Int
   claim every j in 0..@frames.size {
     every i in 0..j { @frames[i].position < @frames[j].position }
   }
-  claim every frame in @frames { is_centered(frame) }
+  claim @done >= 0 and every frame in @frames { frame.start >= 0 and is_centered(frame) }
   claim every i in 1..@frames.size { meet_safely(@frames[i - 1], @frames[i]) }
 
 spec fn is_centered(frame: Frame) -> Bool {

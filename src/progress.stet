@@ -11,6 +11,10 @@ pub fn Progress.at_start() -> Progress { Progress { list: Listing([], 0, none), 
 pub spec fn Progress.is_at_start(self) -> Bool { @from == 0 and @list.highest == 0 }
 
 pub fn Progress.new(take list: Listing, reel_length: Int) -> Progress {
+  claim if succeeds {
+    result.list == old list and result.list.incomplete?.from == result.from
+  }
+
   from = list.incomplete?.from else fail Refusal {
     line: none,
     reason: "the list has no incomplete line, so there's nothing to resume",
@@ -31,6 +35,8 @@ pub fn Progress.new(take list: Listing, reel_length: Int) -> Progress {
 // A retake may have put rows beyond `from`. The picture at such a row's position has been taken
 // already, and a list can't have two rows at one position.
 pub fn Progress.needs_picture_at(self, position: Int) -> Bool {
+  claim result == (position >= @from and every row in @list.rows { row.position != position })
+
   rows = @list.rows
   position >= @from
     and rows.get(rows.partition_point(row => row.position < position))?.position != position

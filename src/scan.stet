@@ -75,6 +75,9 @@ pub fn scan_reel(progress: Progress = Progress.at_start()) -> Outcome {
   claim lists_every_capture(progress, [], result.catalog.frames)
   claim are_numbered_after(progress.list.highest)
 
+  // A frame is wholly the earlier runs' or wholly this one's, so no film is lost between them.
+  claim is_cut_at(result.catalog.frames, progress.from)
+
   // Film is passed over only if it was judged blank, and a capture is flagged unless it was judged
   // to be that whole page.
   claim before Catalog.pass_over(_, length) {
@@ -97,6 +100,12 @@ pub fn scan_reel(progress: Progress = Progress.at_start()) -> Outcome {
 
   var fault: Fault? = none
   run.capture_all() catch e { fault = e }
+  prove if progress.is_at_start() {
+    progress.new_positions(run.catalog.frames) == run.catalog.frames.map(frame => frame.position)
+  } by {
+    filter_all(run.catalog.frames, frame => progress.needs_picture_at(frame.position))
+  }
+
   Outcome {
     position: run.drive.position,
     steps_reversed: run.drive.steps_reversed,
@@ -113,6 +122,10 @@ spec fn lists_every_capture(progress: Progress, before: [Frame], now: [Frame]) -
     == progress.new_positions(before) + Machine.capture.calls.map(call => call.args.position)
 }
 
+spec fn is_cut_at(frames: [Frame], step: Int) -> Bool {
+  every frame in frames { frame.end <= step or step <= frame.start }
+}
+
 spec fn are_numbered_after(highest: Int) -> Bool {
   every at, call in Machine.capture.calls { call.args.number == highest + at + 1 }
 }
@@ -121,6 +134,7 @@ spec fn are_numbered_after(highest: Int) -> Bool {
 spec fn Run.records_captures(self, before: Run) -> Bool {
   @progress == before.progress
     and lists_every_capture(@progress, before.catalog.frames, @catalog.frames)
+    and is_cut_at(@catalog.frames, @progress.from)
     and are_numbered_after(before.highest)
     and @highest == before.highest + Machine.capture.calls.size
 }
@@ -140,7 +154,10 @@ spec fn Run.is_in_order(self) -> Bool {
 
   // The track reaches from the back of the camera's view to the film that's still to come.
   is_in_track = 0 <= done <= @track.seen.size and @track.first <= max(done - view_width / 2, 0)
-  is_on_course and is_in_track and misses_nothing(@catalog.frames, @track.seen, done)
+  is_on_course
+    and is_in_track
+    and is_cut_at(@catalog.frames, @progress.from)
+    and misses_nothing(@catalog.frames, @track.seen, done)
 }
 
 // Whether the change from `before` is just what the machine has been told, and has answered.
@@ -201,6 +218,7 @@ fn Run.read_sensors(edit self) {
 fn Run.capture_page(edit self, width: rig.PageWidth, polarity: Polarity) {
   proved require @is_in_order() and @catalog.done + width <= @track.seen.size
   proved require not @catalog.needs_edge_before(:page)
+  proved require not (@catalog.done < @progress.from < @catalog.done + width)
   claim @follows_machine(old self) and misses_nothing(@catalog.frames, @track.seen, @catalog.done)
   claim if succeeds { @is_in_order() }
 
@@ -242,6 +260,8 @@ fn Run.cover(edit self, length: planner.Length) {
 
 fn Run.capture(edit self, kind: Kind, width: Size, polarity: Polarity, lamp: rig.Lamp) {
   proved require catalog.fits(kind, width) and @catalog.done + width <= @track.seen.size
+  proved require is_cut_at(@catalog.frames, @progress.from)
+  proved require not (@catalog.done < @progress.from < @catalog.done + width)
   proved require not @catalog.needs_edge_before(kind) or (kind is :doubtful and width == 1)
   proved require if @progress.needs_picture_at(@catalog.done + width / 2) {
     @drive.position == @catalog.done + width / 2
