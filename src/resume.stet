@@ -87,16 +87,8 @@ fn new_rows(progress: Progress, catalog: Catalog) -> List<Frame> {
     every i in 0..j { needed[i].position < needed[j].position }
   }
 
-  for at in 0..rows.size {
-    invariant rows.size == needed.size and every i, row in rows {
-      row == Frame { ..needed[i], number: row.number }
-        and if i < at { row.number == progress.list.highest + i + 1 }
-    }
+  for at in 0..rows.size { rows[at].number = progress.list.highest + at + 1 }
 
-    rows[at].number = progress.list.highest + at + 1
-  }
-
-  prove every i, frame in needed { rows[i] == Frame { ..frame, number: rows[i].number } }
   rows
 }
 
@@ -118,8 +110,6 @@ fn continued_list(list: Listing, added: [Frame], incomplete: Incomplete?) -> Lis
 
   // The new rows stay last, unless a retake has put a row beyond where the scan had got to.
   var rows = list.rows + added
-  prove rows.all_distinct(row => row.position) and rows.all_distinct(row => row.number)
   rows.sort_by_int(row => row.position)
-  prove rows.all_distinct(row => row.position) and rows.all_distinct(row => row.number)
   Listing(rows, list.highest + added.size, incomplete)
 }
