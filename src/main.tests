@@ -442,3 +442,36 @@ test "a resume's refusal names the file" with scenarios {
     expect run_command("resume one x") == refused("\"x\": no such file or folder")
   })
 }
+
+test "a stretch that's resumed after a retake has two lines, and is retaken as one" with scenarios {
+  rows = """
+    4\t370\t300\t440\tnegative\t109\tretaken
+    2\t494\t464\t524\tnegative\t109\tdoubtful
+    3\t554\t524\t585\tnegative\t109\tdoubtful
+    """
+  notes = """
+    # doubtful from 464 to 585: frames 2 to 3
+    # retired: frame 1
+    # 1 page, 1 doubtful stretch, 0 steps reversed
+    # incomplete from 585: the film is jammed
+    """
+  expected = """
+    {rows}
+    5\t615\t585\t646\tnegative\t109\tdoubtful
+    6\t676\t646\t707\tnegative\t109\tdoubtful
+    7\t806\t730\t882\tnegative\t109\tpage
+    # doubtful from 464 to 585: frames 2 to 3
+    # doubtful from 585 to 707: frames 5 to 6
+    # retired: frame 1
+    # 2 pages, 2 doubtful stretches, 0 steps reversed
+    """
+
+  with_tool(() => {
+    expect resume_with(overlap_reel, "{rows}\n{notes}")
+      == CommandResult { stdout: "{header}{expected}\n" }
+    expect retake_with(overlap_reel, expected, "replace 2 6; page 465 595; page 565 706").exit_code
+      == 0
+    expect retake_with(overlap_reel, expected, "replace 2 3; page 465 595")
+      == refused("fix.txt: line 1: the group has only part of a doubtful stretch")
+  })
+}
