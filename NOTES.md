@@ -1,7 +1,7 @@
 # Notes
 
 ## Open questions
-- What should `resume` do when a retake has put a row beyond the `# incomplete` step? The ticket asks for LIST's rows and then the new ones, but there that order can break rule 1, and starting after the row can break rule 6. For now the new rows go among LIST's by position, and no picture is taken at a position that a row already has. So a page that was retaken there is listed twice, unless both pictures would have the same position.
+- What should `resume` do when a retake has put a row beyond the `# incomplete` step? The ticket asks for LIST's rows and then the new ones, but there that order can break rule 1, and starting after the row can break rule 6. For now the new rows go among LIST's by position, and no picture is taken at a position that a row already has. So a page that was retaken there is listed twice, unless both pictures would have the same position. Such a row can also fall among a stretch's slices, and a retake then takes the slices on either side of it as two stretches.
 
 ## Rules that must always hold
 1. The positions of a list's rows strictly increase, however many retakes, resumes and faults there have been.

@@ -1,6 +1,6 @@
 # Microfilm Frame Finder
 
-A command that winds simulated microfilm past eight coarse light sensors, finds the pages, and stops each one under the camera. It decides whether the film is positive or negative, chooses boundaries by dynamic programming over the next 128 mm, and sets the lamp for each frame. Where the boundaries are unclear, it takes overlapping captures and flags them. Once you've read the true edges off those, it can retake the pages.
+A command that winds simulated microfilm past eight coarse light sensors, finds the pages, and stops each one under the camera. It decides whether the film is positive or negative, chooses boundaries by dynamic programming over the next 128 mm, and sets the lamp for each frame. Where the boundaries are unclear, it takes overlapping captures and flags them. Once you've read the true edges off those, it can retake the pages. After a jam, it can carry on from where it stopped.
 
     stet build -o framefinder
     ./framefinder invent --pages 1000 --seed 7 | ./framefinder scan
@@ -39,10 +39,43 @@ It prints a table with tabs between the fields, and then the doubtful stretches:
 
 The exit code is 0 for a finished scan, even with doubtful stretches. It's 1 if the film jammed or the glass stuck, and the list then has the frames so far. It's 2 for wrong input, and 3 if output was lost.
 
+## Carrying on after a jam
+    ./framefinder resume REEL LIST > new-list
+
+Both are files. LIST is what `scan`, `retake` or `resume` printed, and ends with an `# incomplete` line. This reel jams before its third page:
+
+    printf '%s\n' 'gap 300' 'page 140' 'gap 25' 'page 150' 'gap 25' jam \
+      'page 130' 'gap 30' 'page 145' 'gap 300' > reel
+    ./framefinder scan reel > list
+
+    frame  position  start  end  film      lamp  kind
+    1      370       299    441  negative  107   page
+    2      540       464    616  negative  107   page
+    # 2 pages, 0 doubtful stretches, 0 steps reversed
+    # incomplete from 639: the film is jammed
+
+Free the film, and carry on:
+
+    grep -v jam reel > freed
+    ./framefinder resume freed list
+
+    frame  position  start  end  film      lamp  kind
+    1      370       299    441  negative  107   page
+    2      540       464    616  negative  107   page
+    3      705       639    771  negative  107   page
+    4      872       799    946  negative  107   page
+    # 4 pages, 0 doubtful stretches, 0 steps reversed
+
+It winds to the step on the `# incomplete` line without taking pictures, and scans from there to the reel's end. The new pictures are numbered on from the list's highest number, retired or not, and the summary counts only this run's reversing. The new rows come last, unless a retake has put a row beyond them: the rows are always in order of position, and a position that has a row gets no second picture.
+
+If the machine fails again, the exit code is 1. The list then has the pictures so far and a new `# incomplete` line, so it can be resumed in turn. If it failed on the way, the step is the old one.
+
+These are refused before the film moves, with exit code 2 and the file's name: a REEL or a LIST that `retake` would refuse, and a LIST with no `# incomplete` line, or whose step is past the reel's end.
+
 ## Retaking pages
     ./framefinder retake REEL LIST CORRECTIONS > new-list
 
-All three are files, and LIST is what `scan` or `retake` printed. CORRECTIONS has groups, in any order. Each is a `replace` line and at least one of the others, and `#` begins a comment.
+All three are files, and LIST is what `scan`, `retake` or `resume` printed. CORRECTIONS has groups, in any order. Each is a `replace` line and at least one of the others, and `#` begins a comment.
 
 | Line | Meaning |
 |-|-|
@@ -93,6 +126,7 @@ A splice, fog or a gutter takes up no film. It lies on what follows, starting OF
 
 ## Limits
 - The film is a text file that describes a reel, and the finder sees it only through the sensors.
+- Neither `retake` nor `resume` can tell whether a LIST came from this REEL.
 - A motor step is 0.2 mm, the camera sees 256 steps, and a page is 80 to 192 steps wide. Anything narrower or wider is still captured, as a doubtful stretch, unless it reads like pages. A foldout with a wide gutter may be listed as two pages, and a scrap that touches a page as a part of it, with no flag.
 - A doubtful stretch of up to 64 steps gets a single capture, which shows at least 96 steps on either side of it.
 - A stretch's pictures reach 96 steps beyond it, or 128 where it touches a page. A page that sticks out further may be whole in none of them.
@@ -105,7 +139,7 @@ A splice, fog or a gutter takes up no film. It lies on what follows, starting OF
 ## What's proved
 These hold for any reel, and whatever the motor, the sensors and the glass answer.
 
-Of a scan and a retake:
+Of a scan, a retake and a resume:
 - The film never moves unless the glass has reported that it's open. A picture is taken only with the glass closed, and is labeled with the encoder's latest position.
 - The film is never sent to a place before one that it has already been sent to. So it's reversed only after the motor has overrun, and by no more than that.
 - The lamp that's chosen for a set of readings burns out none of them, and is as bright as it can be, up to 800%. That the machine's lamp is then set to it is only tested.
@@ -127,6 +161,12 @@ Of a retake, even after a fault:
 - A row is either unchanged, or has the number and the position of a picture that this run took.
 - A row leaves the list only if it's between the FIRST and LAST of a group, and each of that group's pages is whole in the picture of a new row. That a finished group's rows do leave is only tested.
 
+Of a resume, even after a fault:
+- Every row of LIST is in the new list, unchanged, and the retired numbers are the same. The positions strictly increase, and each number from 1 to the highest is there once.
+- The pictures are numbered on from LIST's highest number, and each has a row with its number and position. There are no other new rows, and no picture is taken before LIST's step.
+- It scans the reel from its start, and leaves out only pictures that aren't needed, so the rest of what's proved of a scan holds of the frames that it finds. None of them lies across LIST's step. Each one beyond it is a row of the new list, unless a row of LIST has its position. That they fit with LIST's own rows, in a stretch that the fault divided, is only tested.
+- The new list is incomplete just if the machine failed. Its step is then no earlier than LIST's, and no later than the scan has got to.
+
 The proofs begin once the files' lines are read, and stop at the list, before it's printed. They don't say that a run ends, or that it ends without a fault or a panic.
 
 ## What's checked at run time
@@ -142,11 +182,12 @@ The proofs begin once the files' lines are read, and stop at the list, before it
   - On film with as little as 24 levels between clear and dense, and noise of up to 4, no page is passed over or cut, with or without fog.
 - **How little it reverses.** It doesn't without splices, and it takes back at most 6 steps for each splice.
 - **The rest of a retake.** That covers reading the list and the corrections, the refusals, skipping groups that are done, and a retaken page's film and lamp. Rounds of drawn corrections, with jams and a stuck glass, are compared with a slow model, and corrections that were accepted have to be accepted again on the list that they gave.
+- **The rest of a resume.** That covers the refusals, the exact step after a fault, the doubtful lines, and that `retake` reads the printed list. Scans that are resumed after drawn faults, or after every picture, are compared with a scan that had no fault, with and without retakes in between. The two can differ a little where a splice's slip lets the sensors see a haze sooner. In 500 damaged reels that were resumed after every picture, that once moved the slices of a stretch.
 - That a working machine gets to the end of the reel, the printing of the list, and the rest of the simulator.
 
 On a million invented pages, 93.2% were found to within 12 steps, and 6.5% were flagged, mostly for fog, overlaps or width. The other 0.23% got wrong edges with no flag, mostly where two overlapping pages fit in one picture. 20 pages of ordinary width weren't whole in any picture. Nearly all of those had a false boundary next to a hidden one, such as a wide gutter beside an overlap.
 
-That scan took about 5 seconds and 140 MB. Retaking its doubtful stretches takes a little less time, and 250 MB. A real reel has about a thousand pages.
+That scan took about 5 seconds and 140 MB. Retaking its doubtful stretches takes a little less time, and 250 MB. Resuming it takes as long as the scan, wherever it stopped, and up to about 300 MB. A real reel has about a thousand pages.
 
 Thin film is harder than the tests show. Of a million pages with 45 to 90 levels between clear and dense, and a band of fog up to 30 steps wide on 30% of them, 47 got wrong edges or were only partly flagged, and 2 were cut. With fog on half of the pages, a few in 100,000 were passed over at 16 levels, and 1.4% at 8.
 
@@ -155,4 +196,6 @@ With noise of 7 or more, most pages are flagged, and an edge that isn't may be 2
 ## The code
 `rig` declares the machine. `reel`, `optics`, `simulator` and `invent` simulate it, and the finder sees none of them. Readings go through `columns` and `haze` into `track`, and on through `breaks`, `boundaries` and `planner`. `scan` acts on the verdicts, through `drive` and `exposure`, and records them in `catalog`. `coverage` is only for proofs.
 
-For a retake, `readback` reads the list into a `listing`, and `revision` checks the `corrections` against it. `retake` takes the pictures, and `revision` puts them in the list. `report` prints both commands' lists.
+For a retake, `readback` reads the list into a `listing`, and `revision` checks the `corrections` against it. `retake` takes the pictures, and `revision` puts them in the list. `report` prints every command's list.
+
+For a resume, `progress` checks the list and says which pictures are still needed, `scan` takes them, and `resume` puts them in the list.
