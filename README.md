@@ -137,37 +137,40 @@ A splice, fog or a gutter takes up no film. It lies on what follows, starting OF
 - Fog isn't flagged where no picture shows through it, since it then reads just like tape or a change of film. So a fogged page can be passed over on film with under about 24 levels between clear and dense.
 
 ## What's proved
-These hold for any reel, and whatever the motor, the sensors and the glass answer.
+These hold for any reel, whatever the motor, the sensors and the glass answer, and even after a fault. They all leave out three things:
+- **Where the pages really are.** That's only tested, so a page may be listed in two parts, or two pages as one, with no flag.
+- **Reading the files, and printing the list.** Those are only tested too. So are the `# doubtful` lines that a retake or a resume prints.
+- **That a run finishes.** Nothing proves that it ends, or that it ends without a fault or a panic.
 
 Of a scan, a retake and a resume:
-- The film never moves unless the glass has reported that it's open. A picture is taken only with the glass closed, and is labeled with the encoder's latest position.
+- The film never moves unless the glass has reported that it's open.
+- A picture is taken only with the glass closed, and is labeled with the position that the machine last reported.
 - The film is never sent to a place before one that it has already been sent to. So it's reversed only after the motor has overrun, and by no more than that.
-- The lamp that's chosen for a set of readings burns out none of them, and is as bright as it can be, up to 800%. That the machine's lamp is then set to it is only tested.
+- The lamp that's chosen for some readings is the brightest, up to 800%, that takes none of them above 240 of 255. That they're the frame's own readings, and that the machine's lamp is then set, is only tested.
 
 Of a scan:
-- The catalog has exactly the pictures that were taken, even after a fault. They're numbered 1, 2, 3…, and their positions strictly increase.
-- Every capture is flagged, unless it was judged to be a page. Then all the film that was judged to be that page is in its picture.
-- Every flagged capture is in a doubtful stretch, and a stretch's captures overlap by at least 192 steps. A page up to that wide is whole in some picture:
-  - if it sticks out of a stretch by no more than 96 steps, which is so whenever its middle is in the stretch;
-  - or if the part that sticks out is listed as one page, which touches the stretch and has the real page's outer edge to within a step.
+- The list has one row for each picture that was taken, and no others. They're numbered 1, 2, 3…, and their positions strictly increase.
+- A row is doubtful unless the scan judged it to be a page. Either way, all the film from its start to its end is in its picture.
+- Every doubtful row is in a doubtful stretch, and each picture of a stretch overlaps the next by at least 192 steps.
+- A real page of up to 192 steps is whole in some picture if it sticks out of a doubtful stretch by no more than 96 steps. That's so whenever its middle is in the stretch.
+- It may stick out further if that part is listed as one page, which touches the stretch and has the real page's outer edge to within a step. Nothing is proved of a page that sticks out further in another way, such as over film that looked blank.
+- As far as the scan got, film is left out of the rows only if it looked blank, apart from bits 1 or 2 steps long. Film looks blank if it averages less than 8 levels from its rims. Finding a fainter picture is only tested.
+- A scan that ends with no fault has dealt with all the film that the sensors read, and they found no more in the next 640 steps. The simulator's sensors hold nothing back, so that's the whole reel.
 
-  Nothing is proved of a page that sticks out further in another way, such as over film that looked blank.
-- Every step of film that the scan went past is between some frame's start and end, unless the sensors saw nothing at that step or at one of the next two. "Nothing" is a picture that's less than 8 levels from the rims. This is proved of the sensors' own readings, each at its position. Finding a fainter picture is only tested.
-- A scan that ends with no fault has dealt with every reading, and got no more with the sensors 640 steps further on. That's the whole reel if the sensors hold nothing back, which is proved of the simulator's.
+Of a retake and a resume:
+- The rows' positions strictly increase, in LIST and in the new list.
+- Each number from 1 to the highest is in the list exactly once, as a row or retired. The new pictures are numbered on from LIST's highest, so no number is used twice or lost.
+- Each row is either unchanged from LIST, or has the number and the position of a picture that this run took.
 
-Of a retake, even after a fault:
-- In the list that's read and the list that results, the rows' positions strictly increase. Each number from 1 to the highest is either one row's or in one run of retired numbers, and never both.
-- The pictures are numbered on from the highest number that was read, and the highest goes up by one for each. So no number is used twice or lost.
-- A row is either unchanged, or has the number and the position of a picture that this run took.
+Of a retake:
 - A row leaves the list only if it's between the FIRST and LAST of a group, and each of that group's pages is whole in the picture of a new row. That a finished group's rows do leave is only tested.
 
-Of a resume, even after a fault:
-- Every row of LIST is in the new list, unchanged, and the retired numbers are the same. The positions strictly increase, and each number from 1 to the highest is there once.
-- The pictures are numbered on from LIST's highest number, and each has a row with its number and position. There are no other new rows, and no picture is taken before LIST's step.
-- It scans the reel from its start, and leaves out only pictures that aren't needed, so the rest of what's proved of a scan holds of the frames that it finds. None of them lies across LIST's step. Each one beyond it is a row of the new list, unless a row of LIST has its position. That they fit with LIST's own rows, in a stretch that the fault divided, is only tested.
-- The new list is incomplete just if the machine failed. Its step is then no earlier than LIST's, and no later than the scan has got to.
-
-The proofs begin once the files' lines are read, and stop at the list, before it's printed. They don't say that a run ends, or that it ends without a fault or a panic.
+Of a resume, where "the step" is the one on LIST's `# incomplete` line:
+- Every row of LIST is in the new list, unchanged, and the retired numbers are the same.
+- No picture is taken before the step, and every picture that's taken gets a row.
+- From the step on, it finds frames by the scan's rules above, and passes over only film that looked blank. Each frame becomes a row, unless a row of LIST already has its position.
+- For the film before the step, LIST is taken on trust. So the rules on doubtful stretches are proved of the new frames, but not of how they meet LIST's rows. That a page across the step is whole in some picture is only tested.
+- The new list is incomplete if the machine failed, and only then. Its step either stays the same or moves forward, and never past film that's still to be scanned.
 
 ## What's checked at run time
 - What a scan lists as a page is 74 to 198 steps wide.
