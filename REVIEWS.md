@@ -61,3 +61,54 @@ A scan, as README.md's limits say:
 - **A wide gutter cuts** a foldout (`gap 300; gutter 12 145; page 300; gap 300`), a page with a joint in that gutter (`gap 300; gutter 20 80; splice 20 80; page 180; gap 300`), and a wide page among narrow ones (`gap 300`, then `page 90; gap 10` twelve times, then `gutter 12 85; page 186; gap 300`).
 - **Two overlapping pages are listed as one:** `gap 300; page 104; overlap 35; page 107; gap 300`. Both are whole in the picture.
 - **A fogged page on very thin film gets no picture:** `positive 48 40 2; gap 300; fog 140; page 140; gap 300`.
+
+## 2027-01-09, of f1f32e9
+The code is the same as in the review above, whose bugs aren't repeated here. A semicolon again stands for a new line.
+
+### What I tried
+- The linguist's whole job, on 5,000 invented reels: scan, retake each doubtful stretch from its true edges, run the corrections again after each fault, and resume, in a drawn order. Nothing was refused, no page was lost, and all 18,000 retaken pages had the right polarity.
+- One corrections file kept over several rounds, an empty one, and groups that only look done. Lists edited by hand, and numbers and positions up to 2^63 - 1.
+- README.md's tested sentences on undamaged pages, thin film and polarity, against about 100 million pages and their reels' descriptions. That included unprinted pages, scraps, overlaps of 1 to 79 steps, fog under tape, and changes of film with no splice. On ordinary film, no undamaged page among others like it was cut, and no frame on any page had the wrong polarity.
+- The longest gap that a line allows, which took 75 seconds for 859 km of film. `-`, a folder and an empty name as files, and a reel with CR LF or a byte order mark.
+
+### Bugs
+**1. On thin film, an undamaged page can be cut in two, with no flag.**
+
+    negative 123 72 4; gap 3618; page 192; gap 300
+
+The page runs from 3618 to 3810, with no splice, gutter or fog, and nothing near it. It should be one page or a doubtful stretch. README.md says that "on film with as little as 24 levels between clear and dense, and noise of up to 4, no page is passed over or cut", and this has 51. `scan` exits with 0, and prints:
+
+    1  3667  3617  3718  negative  188  page
+    2  3764  3718  3811  negative  188  page
+    # 2 pages, 0 doubtful stretches, 0 steps reversed
+
+The pictures show 3539 to 3795 and 3636 to 3892, so the page is whole in neither. `positive 102 48 3; gap 7683; page 182; gap 300` is cut too.
+
+It's rare. Of a million pages 170 to 192 steps wide, up to 8 were cut on each film that I tried with 48 to 60 levels and noise of 2 to 4. README.md admits such cuts only under a band of fog.
+
+**2. Corrections that were accepted can be refused when they're run again after a fault.** It happens if the linguist keeps one file, and adds a group that corrects an earlier retake. Scan `gap 300; page 140; gap 25; page 150; gap 300`, and retake with `replace 1 1; page 310 440`, which gives frame 3. That start was wrong, so add to the file:
+
+    replace 1 1; page 310 440; replace 3 3; page 300 440; replace 2 2; page 465 615
+
+Retake with a `jam` before the second page. The file is accepted, frame 4 replaces frame 3, and the exit code is 1. Now take out the jam, and run the same file on the new list.
+
+It should retake the second page. README.md says to "run the same corrections again on that new list to finish", and that "corrections that were accepted have to be accepted again on the list that they gave". `retake` exits with 2, and prints only:
+
+    framefinder: fix: line 1: frame 1 isn't a row
+
+With no fault, a second run is refused in the same way. Nothing is lost, and deleting the first group gets past it. The refusal does follow README.md's rule for when a group is done, so that rule and these two sentences can't all stand.
+
+**3. A stretch reaches 127 steps into a page that follows it, and not 128.** I saw this lose no page.
+
+    gap 300; page 130; overlap 30; page 140; page 150; gap 300
+
+NOTES.md's rule 3 and README.md's limits say 128 steps "where it touches a page". The stretch ends at 540, where the page starts, so a picture of it should reach 668. Its last is at 539, and reaches 667. A page before a stretch does get 128.
+
+### For the owner to decide
+Each of these runs exits with 0, and gives no warning.
+
+- **A retake can retire the only whole picture of a page.** `gap 300; gutter 12 100; page 192; overlap 30; page 180; gap 300` lists the first page's left part as a `page`, and flags the rest as frames 2 to 6. A linguist who trusts that row writes `replace 2 6; page 462 642`. That leaves out only 57 steps, so it's accepted, and the page from 300 to 492 is then whole in no row's picture.
+- **A group that was never carried out can be skipped as done.** Scan `gap 300; page 140; gap 25; page 150; gap 25; page 130; gap 300`, and retake with `replace 1 1; page 300 440; replace 3 3; page 640 770`. Then `replace 1 3; page 300 440; blank 464 616; page 640 770` does nothing, and frame 2 stays.
+- **A gutter needn't be wide to cut a foldout,** though README.md's limits speak only of a wide one. `gap 300; gutter 3 148; page 280; gap 300` is listed as two pages. So were about 1 in 10 foldouts with a gutter of 3 to 5 steps.
+- **A page that touches a brighter film gets too little light.** `positive 80 20 2; gap 300; page 140; negative; gap 300` sets the lamp to 128, where the page alone gets 296. It takes a change of film right at the page's edge.
+- **A LIST whose step is before the end of one of its `page` rows is accepted,** though no run prints one, and NOTES.md calls such lists malformed. With `# incomplete from 339` under a page from 299 to 441, `resume` photographs that page twice more, and flags it.
