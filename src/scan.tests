@@ -333,6 +333,26 @@ test "a page between gaps is whole, and found or flagged, wherever its gutter is
   }
 }
 
+// Each page is whole in a picture, and is flagged unless its edges are right to within `error`.
+fn expect_no_page_cut(description: Str, error: Int) {
+  frames = scan(description).catalog.frames
+  for page in pages_in(description) {
+    expect page.is_whole_in(frames)
+    expect page.is_found_in(frames, error) or page.is_flagged_in(frames)
+  }
+}
+
+test "a splice doesn't cut a page" {
+  description = each(
+    "negative 130 40 2; gap 124; splice 22 85; page 183; gap 300",
+    "negative 110 40 2; gap 136; splice 57 89; page 192; gap 300",
+    "positive; gap 11940; splice 56 66; page 190; gap 300",
+    "gap 300; gutter 20 80; splice 20 80; page 180; gap 300",
+  )
+
+  expect_no_page_cut(description, 1)
+}
+
 test "on a damaged reel, no page is passed over, and only splices cause reversing" (seed: u32) {
   description = invented(40, seed)
   outcome = scan(description)
