@@ -1,3 +1,4 @@
+import random
 import ./catalog { Frame }
 import ./films { invented, readings_of, reel_of }
 import ./listing { Incomplete, Listing }
@@ -463,6 +464,27 @@ test "on thin film, with or without fog, no page is passed over" (
     expect frames.any(frame => frame.start <= middle < frame.end)
     expect page.is_whole_in(frames)
   }
+}
+
+// Draws some film with this many levels between clear and dense, and light noise.
+fn draw_stock(range: Int, edit rng: random.Rng) -> Text {
+  dense = rng.between(0, 50)
+  "{Polarity.all[rng.below(2)].name} {dense + range} {dense} {rng.between(0, 4)};"
+}
+
+// Where print looks like paper is a matter of chance, so the reel has many pages, and the film
+// changes between them. A joint near an edge may hide that edge, so none is within 30 steps of one.
+test "on any film, a page with a splice across it is whole, and found or flagged" (seed: u32) {
+  var rng = random.new(seed), description = ""
+  for _ in 0..200 {
+    range = if rng.chance(0.8) { rng.between(48, 120) } else { rng.between(120, 205) }
+    width = rng.between(100, 192)
+    tape = rng.between(2, 60)
+    description.add("gap 40; {draw_stock(range, edit rng)} gap 40;")
+    description.add("splice {tape} {rng.between(30, width - 30) - tape / 2}; page {width};")
+  }
+
+  expect_no_page_cut(description, 1)
 }
 
 test "a short haze is seen if it goes on from a faint picture" {
