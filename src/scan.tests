@@ -249,6 +249,22 @@ test "narrow pages that nearly touch are found or flagged, whatever came before 
   )
 }
 
+// Each reel has 500 pages. Those that are flagged are narrow and close, and could be one wide page.
+test "undamaged reels of ordinary film get no more flags than they need" {
+  (widest, narrowest_gap, widest_gap, found) =
+    each((192, 0, 0, 412), (192, 0, 8, 484), (99, 0, 3, 472), (99, 4, 4, 500), (110, 4, 16, 498))
+  var rng = random.new(1), description = ""
+  for _ in 0..10 {
+    levels = "{rng.between(180, 250)} {rng.between(0, 50)} {rng.between(0, 4)}"
+    description.add("gap 40; {Polarity.all[rng.below(2)].name} {levels}; gap 40;")
+    for _ in 0..50 {
+      description.add(spaced(rng.between(80, widest), rng.between(narrowest_gap, widest_gap)))
+    }
+  }
+
+  expect scan(description).catalog.frames.count(frame => frame.kind is :page) == found
+}
+
 test "two narrow pages with a hairline gap between them aren't listed as one" {
   description = "gap {each(30..60)}; page 88; gap 1; page 84; gap 50"
   frames = scan(description).catalog.frames
