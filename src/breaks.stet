@@ -11,6 +11,12 @@ const widest_seam = 20
 const narrowest_margin = 2
 const widest_margin = 6
 
+// This much of a page takes in a margin and one of the thin gutters between its columns of print.
+const sample_width = 30
+
+// So few columns may not show all of the noise.
+const rim_allowance = 2
+
 // Noise seldom averages this much over this many steps.
 const hazy_contrast = 3
 const narrowest_haze = 4
@@ -98,7 +104,36 @@ fn gap_strength(columns: [Column], start: Size, end: Size) -> Size {
   before = paper_count(columns[..start].last_items(widest_margin))
   after = paper_count(columns[end..].first_items(widest_margin))
   if end - start < firm and min(before, after) < narrowest_margin { return 0 }
-  end - start + 2 * (before + after)
+  strength = end - start + 2 * (before + after)
+  if end - start >= certain or is_plain_gap(columns, start, end) { return strength }
+
+  // Margins that may be false can make a break, but not a firm one.
+  max(end - start, min(strength, firm - 1))
+}
+
+// Whether a blank band is bare film between two margins, and not a joint or fog lying on a page.
+// Neither sign is enough by itself. A gutter passes for margins, and the rims of a dense positive
+// are as dark as a joint.
+fn is_plain_gap(columns: [Column], start: Size, end: Size) -> Bool {
+  before = columns[..start].last_items(sample_width)
+  after = columns[end..].first_items(sample_width)
+  last_margin = before.last_items(widest_margin)
+  next_margin = after.first_items(widest_margin)
+  if not (is_bare_paper(last_margin, before) and is_bare_paper(next_margin, after)) { return false }
+
+  // A joint or fog lies across the rims too. It blurs into the near edges of the margins.
+  first = Int(last_margin[last_margin.size / 2].rim)
+  second = Int(next_margin[next_margin.size / 2].rim)
+  noise = max(noise_range(before), noise_range(after)) + rim_allowance
+  columns[start..end].all(
+    column => min(first, second) - noise <= column.rim <= max(first, second) + noise
+  )
+}
+
+// Evenly inked print looks like paper, most of all on thin film or under tape, but the page's
+// gutters then stand out from it.
+fn is_bare_paper(margin: [Column], page: [Column]) -> Bool {
+  8 * highest_contrast(margin) >= 7 * highest_contrast(page)
 }
 
 // A narrow band of fog is over before it adds up to a haze, but it mustn't be taken for a gap.
@@ -137,6 +172,12 @@ fn strength_of(column: Column) -> Int { Int(column.contrast).abs() }
 
 fn mean_contrast(columns: [Column]) -> Int {
   columns.sum(column => strength_of(column)) / columns.size
+}
+
+fn highest_contrast(columns: [Column]) -> Int {
+  var highest = 0
+  for column in columns { highest = max(highest, strength_of(column)) }
+  highest
 }
 
 fn paper_count(columns: [Column]) -> Size { columns.count(column => column.look is :paper) }

@@ -13,6 +13,26 @@ test "a gap is stronger with margins beside it" {
   expect inner_breaks(sketch("###___....___###")) == [(6, 10, 16)]
 }
 
+test "a narrow band isn't firm if its margins are only evenly inked print" {
+  var columns = sketch("#__###___....___######")
+  expect inner_breaks(columns) == [(9, 13, 16)]
+  for at in 6..9 { columns[at].contrast = 150 }
+  expect inner_breaks(columns) == [(9, 13, firm - 1)]
+}
+
+test "a band that darkens or lightens the rims is only as strong as it's wide, or else weak" {
+  (width, strength) = each((4, firm - 1), (12, 12), (16, 28))
+  var columns = sketch("###___{".".repeat(width)}___###")
+  columns[7].rim = each(4, 80)
+  expect inner_breaks(columns) == [(6, 6 + width, strength)]
+}
+
+test "a gap is still certain if the film changes in it" {
+  columns = columns_of("positive 220 50; page 90; gap 4; positive 200 10; gap 4; page 90")
+  [(_, _, strength)] = inner_breaks(columns) else panic("expected one break")
+  expect strength >= certain
+}
+
 test "a speck doesn't split a gap" {
   expect inner_breaks(sketch("###....#....###")) == [(3, 12, 9)]
 }
@@ -67,8 +87,8 @@ test "on film, a gap is certain, a seam is found and a joint is no break" {
 }
 
 test "breaks are in order, with some picture between them" (looks: List<Look>) {
-  columns =
-    sketch("###") + looks.map(look => Column { look, contrast: 50, peak: 90, spread: 0, noise: 0 })
+  columns = sketch("###")
+    + looks.map(look => Column { look, contrast: 50, peak: 90, spread: 0, noise: 0, rim: 40 })
   breaks = find_breaks(columns, :positive)
   for i in 1..breaks.size { expect breaks[i - 1].end < breaks[i].start <= breaks[i].end }
   expect breaks.last()?.end == columns.size

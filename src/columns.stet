@@ -23,8 +23,9 @@ pub type Look =
   | print  // an uneven picture
 
 // `contrast` is how much brighter the picture is than the rims, and `peak` is the highest reading.
-// `spread` is how far the picture's readings differ, and `noise` is how far the rims' do.
-pub data Column { look: Look, contrast: i16, peak: u8, spread: u8, noise: u8 }
+// `spread` is how far the picture's readings differ, and `noise` is how far the rims' do. `rim` is
+// what one of the rims reads.
+pub data Column { look: Look, contrast: i16, peak: u8, spread: u8, noise: u8, rim: u8 }
 
 // Whether the picture's six sensors average less than 8 levels from the two on the rims.
 pub spec fn shows_nothing(reading: Reading) -> Bool {
@@ -51,6 +52,7 @@ pub inline fn classify(reading: Reading) -> Column {
     peak: max(high, max(reading[0], reading[sensor_count - 1])),
     spread: high - low,
     noise: rim_noise(reading[0], reading[sensor_count - 1]),
+    rim: reading[0],
   }
 }
 

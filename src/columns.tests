@@ -4,9 +4,9 @@ test "a reading is judged against its rims" {
   expect classify([200, 203, 198, 200, 199, 202, 197, 201]).look == :empty
   expect classify([200, 190, 180, 185, 185, 190, 180, 200]).look == :faint
   expect classify([200, 41, 39, 40, 43, 38, 39, 200])
-    == Column { look: :paper, contrast: -160, peak: 200, spread: 5, noise: 0 }
+    == Column { look: :paper, contrast: -160, peak: 200, spread: 5, noise: 0, rim: 200 }
   expect classify([40, 100, 180, 140, 120, 160, 140, 40])
-    == Column { look: :print, contrast: 100, peak: 180, spread: 80, noise: 0 }
+    == Column { look: :print, contrast: 100, peak: 180, spread: 80, noise: 0, rim: 40 }
 }
 
 test "the noise's range is judged from the rims, even if they're saturated" {

@@ -1,5 +1,12 @@
 fn lamp_at(peaks: [u8]) -> Int {
-  lamp_for(peaks.map(peak => Column { look: :print, contrast: 50, peak, spread: 40, noise: 0 }))
+  lamp_for(peaks.map(peak => Column {
+    look: :print,
+    contrast: 50,
+    peak,
+    spread: 40,
+    noise: 0,
+    rim: 0,
+  }))
 }
 
 test "denser film gets more light, up to all that the lamp has" {

@@ -28,10 +28,10 @@ pub fn columns_of(description: Str) -> List<Column> {
 // Makes columns of a positive from a sketch: `.` is empty, `~` faint, `_` paper and `#` print.
 pub fn sketch(looks: Str) -> List<Column> {
   looks.bytes.map(letter => match letter {
-    '.' => Column { look: :empty, contrast: 0, peak: 40, spread: 0, noise: 0 }
-    '~' => Column { look: :faint, contrast: 15, peak: 60, spread: 10, noise: 0 }
-    '_' => Column { look: :paper, contrast: 180, peak: 220, spread: 0, noise: 0 }
-    '#' => Column { look: :print, contrast: 100, peak: 180, spread: 80, noise: 0 }
+    '.' => Column { look: :empty, contrast: 0, peak: 40, spread: 0, noise: 0, rim: 40 }
+    '~' => Column { look: :faint, contrast: 15, peak: 60, spread: 10, noise: 0, rim: 40 }
+    '_' => Column { look: :paper, contrast: 180, peak: 220, spread: 0, noise: 0, rim: 40 }
+    '#' => Column { look: :print, contrast: 100, peak: 180, spread: 80, noise: 0, rim: 40 }
     else => panic("a sketch has only four letters")
   })
 }
