@@ -370,6 +370,13 @@ test "a splice doesn't cut a page" {
   expect_no_page_cut(description, 1)
 }
 
+test "a gutter doesn't cut a page between narrow gaps" {
+  expect_no_page_cut(
+    "gap 300; page 135; gap 2; page 108; gap 2; gutter 20 46; page 107; gap 2; page 113; gap 300",
+    1,
+  )
+}
+
 test "on a damaged reel, no page is passed over, and only splices cause reversing" (seed: u32) {
   description = invented(40, seed)
   outcome = scan(description)
