@@ -377,6 +377,32 @@ test "a gutter doesn't cut a page between narrow gaps" {
   )
 }
 
+// README.md's limits leave out a gutter that hides an edge, and a page that could be two.
+test "however close the pages are, one with a gutter is whole, and found or flagged" (seed: u32) {
+  var rng = random.new(seed), description = ""
+  for number in 0..100 {
+    width = rng.between(100, 140)
+    gutter = rng.between(1, 30)
+    if number % 5 == 2 {
+      description.add("gutter {gutter} {rng.between(15, width - gutter - 15)};")
+    }
+
+    description.add(spaced(width, rng.between(0, 5)))
+  }
+
+  expect_no_page_cut(description, 8)
+}
+
+test "with gaps of 7 steps, a page with any gutter gets its true edges or a flag" (seed: u32) {
+  var rng = random.new(seed), description = ""
+  for _ in 0..100 {
+    width = rng.between(100, 192)
+    description.add("gutter {rng.between(1, 30)} {rng.below(width)}; {spaced(width, 7)}")
+  }
+
+  expect_no_page_cut(description, 1)
+}
+
 test "on a damaged reel, no page is passed over, and only splices cause reversing" (seed: u32) {
   description = invented(40, seed)
   outcome = scan(description)
