@@ -490,6 +490,15 @@ test "on thin film, neither evenly inked print nor a narrow band of fog cuts a p
   }
 }
 
+test "thin film doesn't cut an undamaged page" {
+  description = each(
+    "negative 123 72 4; gap 3618; page 192; gap 300",
+    "positive 102 48 3; gap 7683; page 182; gap 300",
+  )
+
+  expect_no_page_cut(description, 1)
+}
+
 // Under fog, a picture on the thinnest of these differs from the rims by only 2 or 3 levels.
 type ThinRange = Int where 24 <= it <= 120
 type LightNoise = Int where 0 <= it <= 4
