@@ -86,8 +86,8 @@ fn every_cost(lookahead: Lookahead, from: Int) -> List<Int> {
   costs
 }
 
-test "the least cost is the least of all layouts" (seed: u32, is_open: Bool, usual: u8?) {
-  var rng = random.new(seed), lookahead = seams([], 0)
+fn draw_lookahead(edit rng: random.Rng) -> Lookahead {
+  var lookahead = seams([], 0)
   lookahead.breaks.truncate(1)
   var end: Size = 0, murky: Size = 0
   for left in reverse 0..rng.between(1, 10) {
@@ -98,7 +98,54 @@ test "the least cost is the least of all layouts" (seed: u32, is_open: Bool, usu
     lookahead.breaks.push(Break { start, end, strength, murky_before: murky })
   }
 
+  lookahead
+}
+
+test "the least cost is the least of all layouts" (seed: u32, is_open: Bool, usual: u8?) {
+  var rng = random.new(seed), lookahead = draw_lookahead(edit rng)
   lookahead.is_open = is_open
   lookahead.widths = Widths { usual: usual.map(width => Int(width)), variation: rng.below(30) }
   for from, cost in lookahead.least_costs() { expect cost == every_cost(lookahead, from).min() }
+}
+
+// Returns every way to read the film from a break to its end as pages, by the breaks at which they
+// end. It goes by the widths and the certain breaks alone.
+fn every_reading(lookahead: Lookahead, from: Int) -> List<List<Int>> {
+  breaks = lookahead.breaks
+  if from == breaks.size - 1 { return [[]] }
+
+  var readings = List<List<Int>>()
+  for to in from + 1..breaks.size {
+    width = breaks[to].start - breaks[from].end
+    if width <= 198 and (width >= 74 or (lookahead.is_open and to == breaks.size - 1)) {
+      readings.append(every_reading(lookahead, to).map(rest => [to] + rest))
+    }
+
+    if breaks[to].strength >= 16 { break }
+  }
+
+  readings
+}
+
+type NotNarrow = Int where 100 <= it <= 192
+
+test "a page is listed only if every reading of the film ends a page there" (
+  seed: u32,
+  is_open: Bool,
+  usual: NotNarrow?,
+) {
+  var rng = random.new(seed)
+  for _ in 0..100 {
+    var lookahead = draw_lookahead(edit rng)
+    lookahead.is_open = is_open
+    lookahead.widths = Widths { usual: usual.map(width => Int(width)), variation: rng.below(30) }
+    :page(end) = lookahead.first_piece() else continue
+    edge = lookahead.breaks[end]
+    for reading in every_reading(lookahead, 0) {
+      expect reading.any(at => {
+        edge.start - 12 <= lookahead.breaks[at].end
+          and lookahead.breaks[at].start <= edge.start + 12
+      })
+    }
+  }
 }

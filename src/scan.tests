@@ -545,6 +545,20 @@ test "on any film, a page with a splice across it is whole, and found or flagged
   expect_no_page_cut(description, 1)
 }
 
+// A gutter stands in for the false seams that thin film makes by chance, which are too rare to
+// draw.
+test "on thin film, a wide page with a break in it is whole, and found or flagged" (seed: u32) {
+  var rng = random.new(seed), description = ""
+  for _ in 0..100 {
+    description.add("gap 40; {draw_stock(rng.between(45, 65), edit rng)} gap 40;")
+    description.add(
+      "gutter {rng.between(4, 20)} {rng.between(60, 110)}; page {rng.between(150, 192)};"
+    )
+  }
+
+  expect_no_page_cut(description, 1)
+}
+
 test "a short haze is seen if it goes on from a faint picture" {
   fog = each("fog 45", "fog 45 35")
   description = "positive 64 40 4; gap {each(100..140)}; {fog}; page 80; gap 100"
