@@ -14,13 +14,15 @@
 8. A row leaves the list only when every page of its group is whole in a new picture.
 9. Every row and retired number of a resume's LIST is in the new list, unchanged.
 10. `retake` accepts any list that `resume` prints.
+11. Film that reads as pages in two ways is flagged, within README.md's limits.
 
 ## Other rules
 - The polarity is decided for each frame, since a splice may join negative film to positive. A doubtful frame has that of its own slice, or of the nearest picture if the slice shows no more than noise.
 - A picture is seen at once if it differs from the film's rims by 8 levels. A fainter one is seen if it keeps to one side of them for long enough, which takes 35 steps at 2 levels, and is then doubtful. Anything else is blank film, and so is a speck of 1 or 2 steps. A page with more than 8 steps that differ by less than 24 levels is doubtful, and so is one with a band that looks blank, but averages 3 levels over 4 steps.
 - A measured width may be 6 steps outside 80 to 192 and still be a page, to allow for blur.
 - A blank band under 16 steps wide is plainly a gap only if it has bare margins on both sides, and leaves the film's rims as they are. Otherwise it may be a joint or fog on a page. If it's also under 9 steps wide, it's a boundary only with a page on each side.
-- Two pages that could also be one wide page are doubtful, sometimes even with a gap of up to 5 steps between them, unless the recent pages were alike and under 100 steps wide.
+- A boundary is certain if it's a gap of 18 steps or more, or a plain gap of 6. One of 3 to 5 steps is certain only if its margins are wide. Any other boundary is flagged if the film would also read as pages without it, however faint or unlikely those are. Boundaries within 12 steps of each other count as one.
+- That doubt goes on to a boundary which the film can't do without. But where two narrow pages could be one wide page, and the first is flagged already, the second may be listed.
 - A page is doubtful if it has a band of 4 steps with no print that's plain to see, and room for a page on either side of it. A joint, fog or noise there could hide a seam.
 - Doubtful pieces with less than 64 steps of blank film between them are one stretch.
 - Where a doubtful stretch touches a page, its slice at that edge is 1 step wide, so that the picture shows 128 steps of the page.

@@ -2,7 +2,8 @@
 //
 // A layout divides the lookahead into pages and doubtful pieces, each from one break to a later
 // one. It costs more the less likely it is. Only the first piece of the cheapest layout is acted
-// on, and the rest is worked out again when more film has been seen.
+// on, and the rest is worked out again when more film has been seen. Costs can mislead, so a piece
+// never ends at a boundary that the film could do without.
 import ./breaks { Break, certain, firm, most_murky_columns }
 import ./rig { narrowest_page, widest_page, width_error }
 import ./widths { Widths }
@@ -19,11 +20,23 @@ const doubt_base_cost = 40
 const safe_lead = 13
 const same_boundary_steps = 12
 
-// `is_open` says that the last picture may go on beyond the last break.
-pub data Lookahead { breaks: List<Break>, is_open: Bool, widths: Widths }
+// `is_open` says that the last picture may go on beyond the last break, and `starts_midway` that
+// the first one began before the first break.
+pub data Lookahead {
+  breaks: List<Break>,
+  is_open: Bool,
+  widths: Widths,
+  starts_midway: Bool = false,
+}
 
 // Each case has the index of the break at which the piece ends.
 pub type Piece = page(Size) | doubt(Size)
+
+fn Piece.end(self) -> Size {
+  match self {
+    :page(end) | :doubt(end) => end
+  }
+}
 
 // A way to begin a layout, with the cost of the cheapest whole layout that begins so.
 data Choice { piece: Piece, cost: Int }
@@ -33,12 +46,11 @@ pub fn Lookahead.first_piece(self) -> Piece {
   var choices = List<Choice>()
   @each_choice(0, rest, choice => choices.push(choice))
   best = choices.min_by(choice => choice.cost) else panic("a layout can always start in doubt")
-  :page(end) = best.piece else return best.piece
+  :page(end) = best.piece else return @doubt_through(1)
 
-  var is_clear = true, farthest = end
+  var is_clear = not @is_disputed(best.piece), farthest = end
   for rival in choices {
-    is_plausible = rival.cost < best.cost + safe_lead or @may_be_split(end, rival.piece)
-    if not is_plausible { continue }
+    if rival.cost >= best.cost + safe_lead { continue }
     match rival.piece {
       :page(other) if (@breaks[other].start - @breaks[end].start).abs() <= same_boundary_steps => {}
       :page(other) | :doubt(other) => {
@@ -48,19 +60,70 @@ pub fn Lookahead.first_piece(self) -> Piece {
     }
   }
 
-  if is_clear { best.piece } else { :doubt(@firm_break_from(farthest)) }
+  if is_clear { best.piece } else { @doubt_through(farthest) }
 }
 
-// Whether a page that ends at this break could be just a part of the rival's page. Cutting a page
-// in two at a gutter loses text, and a wide gutter makes as strong a break as a seam does. The cut
-// is only risked among narrow pages, since every two of them that touch would otherwise be flagged.
-fn Lookahead.may_be_split(self, end: Size, rival: Piece) -> Bool {
-  :page(other) = rival else return false
-  other > end and not (@widths.are_narrow() and @widths.is_very_odd(@breaks[other].start))
+// Returns a doubtful piece that goes at least as far as this break, and ends where a page can
+// safely begin.
+pub fn Lookahead.doubt_through(self, at: Size) -> Piece {
+  var end = @firm_break_from(at)
+  while @is_disputed(:doubt(end)) { end = @firm_break_from(end + 1) }
+  :doubt(end)
+}
+
+// Whether the film would also read as pages, up to some firm break, with no boundary where this
+// first piece ends. Only widths and certain breaks can rule that out. A gutter may be stronger than
+// the real boundary, and a page that's too murky to list is still a page.
+fn Lookahead.is_disputed(self, piece: Piece) -> Bool {
+  at = piece.end()
+  if @breaks[at].strength >= certain { return false }
+
+  starts = @reached_by_pages([0])
+  var ends = List<Size>()
+  for to in at + 1..@breaks.size {
+    if starts.any(from => from < at and @would_cut(piece, from, to)) { ends.push(to) }
+  }
+
+  @reached_by_pages(ends).any(end => @breaks[end].strength >= firm)
+}
+
+// Returns these breaks, and all that a run of pages could reach from one of them.
+fn Lookahead.reached_by_pages(self, take reached: List<Size>) -> List<Size> {
+  for to in 1..@breaks.size {
+    if reached.any(from => from < to and @could_be_page(from, to)) { reached.push_unique(to) }
+  }
+
+  reached
+}
+
+// Whether there could be a page between two breaks, which the piece's end would cut.
+fn Lookahead.would_cut(self, piece: Piece, from: Size, to: Size) -> Bool {
+  at = piece.end()
+  (start, cut, end) = (@breaks[from].end, @breaks[at].start, @breaks[to].start)
+  is_at_an_edge = min(cut - start, end - cut) <= same_boundary_steps
+  if is_at_an_edge or not @could_be_page(from, to) { return false }
+
+  // Two narrow pages that touch read like a wide one with a gutter. The cut is risked in two
+  // places, or whole runs of undamaged pages would be flagged. One is among narrow pages, and the
+  // other is where doubt about earlier film takes in the first half, so its pictures show both.
+  is_among_narrow = @widths.are_narrow() and @widths.is_very_odd(end - start)
+  is_half_flagged = piece is :doubt(_)
+    and (from > 0 or @starts_midway)
+    and @could_be_page(from, at)
+    and @could_be_page(at, to)
+  not is_among_narrow and not is_half_flagged
+}
+
+fn Lookahead.could_be_page(self, from: Size, to: Size) -> Bool {
+  width = @breaks[to].start - @breaks[from].end
+  is_partly_seen = (@starts_midway and from == 0) or (@is_open and to == @breaks.size - 1)
+  width <= widest_page + width_error
+    and (is_partly_seen or width >= narrowest_page - width_error)
+    and @breaks[from + 1..to].all(inner => inner.strength < certain)
 }
 
 // Returns the first firm break at or after this one. The last break is always firm.
-pub fn Lookahead.firm_break_from(self, first: Size) -> Size {
+fn Lookahead.firm_break_from(self, first: Size) -> Size {
   var at = first
   while @breaks[at].strength < firm { at += 1 }
   at

@@ -40,6 +40,21 @@ test "what could be one wide page is only split at a certain break, or among nar
   expect seams([(86, certain)], 172, usual_width: 120).first_piece() == :page(1)
 }
 
+test "doubt goes on past a gutter, to where the two readings meet again" {
+  expect seams([(110, 6), (165, 15), (220, 6), (330, firm)], 480).first_piece() == :doubt(4)
+}
+
+test "of three narrow pages that touch, the last isn't flagged if its seam is firm" {
+  expect seams([(90, firm), (180, firm)], 270).first_piece() == :doubt(2)
+}
+
+test "doubt that began before the lookahead doesn't end at what may be a gutter" {
+  (seam, end) = each((70, 3), (110, 1))
+  var lookahead = seams([(30, 15), (seam, 6)], seam + 110)
+  lookahead.starts_midway = true
+  expect lookahead.doubt_through(1) == :doubt(end)
+}
+
 test "only a firm break can part a page from a doubtful piece" {
   expect seams([(120, firm)], 400).first_piece() == :page(1)
   expect seams([(120, firm - 1)], 400).first_piece() == :doubt(2)

@@ -34,6 +34,23 @@ test "doubtful stretches are listed after the frames" with scenarios {
   })
 }
 
+test "undamaged narrow pages aren't flagged, even 4 steps apart" with scenarios {
+  input =
+    "negative 220 40 0; gap 300; page 88; gap 4; page 91; gap 6; page 86; gap 8; page 90; gap 300"
+  expected = """
+    1\t344\t299\t389\tnegative\t109\tpage
+    2\t437\t391\t484\tnegative\t109\tpage
+    3\t532\t488\t576\tnegative\t109\tpage
+    4\t628\t582\t674\tnegative\t109\tpage
+    # 4 pages, 0 doubtful stretches, 0 steps reversed
+    """
+
+  with_tool(() => {
+    expect run_command("scan", input: input.replace(";", "\n"))
+      == CommandResult { stdout: "{header}{expected}\n" }
+  })
+}
+
 test "a fault exits with 1, and the list says that it's incomplete" with scenarios {
   expected = """
     1\t50\t0\t101\tpositive\t120\tpage

@@ -46,8 +46,9 @@ pub fn Planner.next(edit self, ahead: [Column]) -> Verdict {
     breaks = find_breaks(picture, polarity)
     last = breaks.size - 1
     is_open = ahead.size == sensor_lead and breaks[last].start + certain > picture.size
-    lookahead = Lookahead { breaks, is_open, widths: @widths }
-    match @first_piece(picture, lookahead) {
+    starts_midway = @behind is :unfinished_doubt
+    lookahead = Lookahead { breaks, is_open, widths: @widths, starts_midway }
+    match first_piece(picture, lookahead) {
       :doubt(end) if is_open and end == last => {
         // Stop well short, since a break at the very end of the lookahead wouldn't have been found.
         @behind = :unfinished_doubt
@@ -71,13 +72,13 @@ pub fn Planner.next(edit self, ahead: [Column]) -> Verdict {
   :blank(blank)
 }
 
-fn Planner.first_piece(self, picture: [Column], lookahead: Lookahead) -> boundaries.Piece {
-  if @behind is :unfinished_doubt { return :doubt(lookahead.firm_break_from(1)) }
+fn first_piece(picture: [Column], lookahead: Lookahead) -> boundaries.Piece {
+  if lookahead.starts_midway { return lookahead.doubt_through(1) }
 
   // The recent widths can't rule out two narrow pages, since those may come at any time.
   piece = lookahead.first_piece()
   if piece is :page(end) and may_be_two_pages(picture[..lookahead.breaks[end].start]) {
-    return :doubt(lookahead.firm_break_from(end))
+    return lookahead.doubt_through(end)
   }
 
   piece

@@ -433,7 +433,7 @@ test "a joint beside a thin gutter doesn't cut a page" {
 }
 
 // About 5% of an invented reel's pages are fogged, overlapped or too wide, and so should be
-// flagged.
+// flagged. So should those that touch, if a gutter gives them another reading.
 test "on ten damaged reels, nearly every page is found or flagged, and none is cut" {
   var found = 0, flagged = 0, reversed = 0
   for seed in 1..=10 {
@@ -448,7 +448,7 @@ test "on ten damaged reels, nearly every page is found or flagged, and none is c
     }
   }
 
-  expect found >= 4650 and found + flagged >= 4975
+  expect found >= 4625 and found + flagged >= 4975
   expect reversed <= 50
 }
 

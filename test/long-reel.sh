@@ -29,6 +29,6 @@ awk -F '\t' '
   END {
     if (failed) exit 1
     if (reported != doubtful) fail("a doubtful frame is in no stretch")
-    if (pages < 186000 || pages > 200000) fail("it found " pages " pages")
+    if (pages < 185000 || pages > 200000) fail("it found " pages " pages")
   }
 ' list
