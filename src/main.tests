@@ -492,3 +492,63 @@ test "a stretch that's resumed after a retake has two lines, and is retaken as o
       == refused("fix.txt: line 1: the group has only part of a doubtful stretch")
   })
 }
+
+test "a page beyond an incomplete list's step is refused until the scan is resumed" with scenarios {
+  with_tool(() => {
+    expect retake_with(plain_reel, jammed_list, "replace 2 2; page 465 615; page 642 770")
+      == refused(
+        "fix.txt: line 3: position 706 isn't before step 639, where the list is incomplete, so resume first"
+      )
+  })
+}
+
+test "a retaken page may end beyond the step, but its position has to be before it" with scenarios {
+  description =
+    "negative 220 40 0; gap 300; page 130; overlap 30; page 140; gap 25; page 150; gap 300"
+  rows = """
+    1\t329\t299\t359\tnegative\t109\tdoubtful
+    2\t389\t359\t419\tnegative\t109\tdoubtful
+    # doubtful from 299 to 419: frames 1 to 2
+    # 0 pages, 1 doubtful stretch, 0 steps reversed
+    # incomplete from 419: the film is jammed
+    """
+  expected = """
+    3\t365\t300\t430\tnegative\t109\tretaken
+    4\t418\t349\t488\tnegative\t109\tretaken
+    # retired: frames 1 to 2
+    # 2 pages, 0 doubtful stretches, 0 steps reversed
+    # incomplete from 419: the film is jammed
+    """
+
+  with_tool(() => {
+    expect retake_with(description, rows, "replace 1 2; page 300 430; page 349 489") == refused(
+      "fix.txt: line 3: position 419 isn't before step 419, where the list is incomplete, so resume first"
+    )
+    expect retake_with(description, rows, "replace 1 2; page 300 430; page 349 488")
+      == CommandResult { stdout: "{header}{expected}\n" }
+  })
+}
+
+test "a group that's done isn't refused for a page beyond the step" with scenarios {
+  rows = """
+    1\t370\t299\t441\tnegative\t109\tpage
+    3\t540\t465\t615\tnegative\t109\tretaken
+    4\t706\t642\t770\tnegative\t109\tretaken
+    # retired: frame 2
+    # 3 pages, 0 doubtful stretches, 0 steps reversed
+    # incomplete from 639: the film is jammed
+    """
+  fixes = "replace 2 2; page 465 615; page 642 770; replace 1 1; page 300 440"
+  expected = """
+    5\t370\t300\t440\tnegative\t109\tretaken
+    3\t540\t465\t615\tnegative\t109\tretaken
+    4\t706\t642\t770\tnegative\t109\tretaken
+    # retired: frames 1 to 2
+    # 3 pages, 0 doubtful stretches, 0 steps reversed
+    # incomplete from 639: the film is jammed
+    """
+
+  with_tool(() => {
+    expect retake_with(plain_reel, rows, fixes) == CommandResult { stdout: "{header}{expected}\n" }
+  })
+}
