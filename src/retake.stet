@@ -38,6 +38,11 @@ pub fn retake_pages(revision: Revision) -> Outcome {
   claim has_captured(revision.pages, revision.list.highest, Machine.capture.calls.size)
   claim if result.fault is none { Machine.capture.calls.size == revision.pages.size }
 
+  // The film from an incomplete list's step on is left to the resume, which would take it again.
+  claim if revision.list.incomplete is some(incomplete) {
+    every call in Machine.capture.calls { call.args.position < incomplete.from }
+  }
+
   // The list has a number for each picture. So, by its own claims, each is there exactly once.
   claim result.list.highest == revision.list.highest + Machine.capture.calls.size
 
