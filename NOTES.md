@@ -1,7 +1,7 @@
 # Notes
 
 ## Open questions
-- What should `resume` do when a retake has put a row beyond the `# incomplete` step? The ticket asks for LIST's rows and then the new ones, but there that order can break rule 1, and starting after the row can break rule 6. For now the new rows go among LIST's by position, and no picture is taken at a position that a row already has. So a page that was retaken there is listed twice, unless both pictures would have the same position. Such a row can also fall among a stretch's slices, and a retake then takes the slices on either side of it as two stretches.
+None.
 
 ## Rules that must always hold
 1. The positions of a list's rows strictly increase, however many retakes, resumes and faults there have been.
@@ -15,6 +15,7 @@
 9. Every row and retired number of a resume's LIST is in the new list, unchanged.
 10. `retake` accepts any list that `resume` prints.
 11. Film that reads as pages in two ways is flagged, within README.md's limits.
+12. A retake takes no picture at or after LIST's `# incomplete` step.
 
 ## Other rules
 - The polarity is decided for each frame, since a splice may join negative film to positive. A doubtful frame has that of its own slice, or of the nearest picture if the slice shows no more than noise.
@@ -37,4 +38,5 @@
 - A resume judges the film on the way to its step just as a scan does, so it goes on as that scan would have. The rest of a doubtful stretch stays doubtful, even if it's as wide as a page, or its first part has been retaken.
 - If a resume's step is inside a page, as it may be with another reel's LIST, the rest of that page is doubtful. If doubt touches LIST's last row, and that's a page or a retaken page, the slice there is 1 step wide.
 - A doubtful line names consecutive numbers. So a stretch that's resumed after a retake has used some gets two lines, and counts as two in the summary. A retake still takes it as one, and a group has to have both parts.
+- An older version's LIST may have a retaken row beyond its step. A resume lists that page again, unless both pictures would have the same position. If the row falls among a stretch's slices, a retake takes those on either side of it as two stretches.
 - A resume refuses a LIST that doesn't leave a frame number for each step still to be scanned. The numbers end at 2^63 - 2.

@@ -17,7 +17,9 @@ import ./simulator { Picture, Simulator }
 
 data Steps { start: Int, end: Int }
 data Fix { first: Int, last: Int, pages: List<Steps>, blanks: List<Steps> }
-data Model { rows: List<Frame>, retired: List<Int> }
+
+// `step` is the one on the list's `# incomplete` line.
+data Model { rows: List<Frame>, retired: List<Int>, step: Int? }
 
 // Where the machine fails, if it does.
 data Trouble { jam: Int?, sticks_from: Int? }
@@ -53,6 +55,7 @@ fn Model.accepts(self, fixes: [Fix]) -> Bool {
     }
 
     for page in fix.pages {
+      if @step is some(step) and page.position() >= step { return false }
       if fix.pages.count(other => other.position() == page.position()) > 1 { return false }
       for earlier in fixes.filter(
         other => @rows_of(other).any(row => row.position < top.position)
@@ -196,8 +199,9 @@ test "retakes agree with the model, and can always be run again" (seed: u32) {
   var rng = random.new(seed)
   description = "{invented(5, seed)}page 130\noverlap 30\npage 140\ngap 20\npage 100"
   readings = readings_of(description)
-  frames = with Machine = Simulator.new(reel_of(description)) { scan.scan_reel().catalog.frames }
-  var list = Listing(frames, frames.size, none), model = Model { rows: frames, retired: [] }
+  var list =
+    scanned(if rng.chance(0.5) { description } else { draw_trouble(description, edit rng).0 })
+  var model = Model { rows: list.rows, retired: [], step: list.incomplete?.from }
   var fixes = List<Fix>(), is_rerun = false
   for _ in 0..12 {
     if model.rows.is_empty() { break }
@@ -280,6 +284,12 @@ test "a scan can be resumed after each of its pictures" (seed: u32) {
   expect list == scanned(description)
 }
 
+// Retakes as older versions did, which let a page lie beyond the `# incomplete` step.
+fn retaken_anywhere(description: Str, list: Listing, fix: Fix) -> Listing? {
+  (retaken, _) = try run(description, Listing(list.rows, list.highest, none), [fix])
+  Listing(retaken.rows, retaken.highest, list.incomplete)
+}
+
 // The drawn retakes often put a row beyond the step at which the scan is to be resumed.
 test "whatever is retaken between resumes, no page is passed over or listed in part" (seed: u32) {
   var rng = random.new(seed)
@@ -298,7 +308,7 @@ test "whatever is retaken between resumes, no page is passed over or listed in p
         fix.pages.push(Steps { start: later.start, end: later.end })
       }
 
-      if run(description, list, [fix]) is some((retaken, _)) { revised = retaken }
+      if retaken_anywhere(description, list, fix) is some(retaken) { revised = retaken }
     }
 
     list = resumed(sticking, revised)

@@ -32,8 +32,8 @@ pub fn Progress.new(take list: Listing, reel_length: Int) -> Progress {
   Progress { list, from }
 }
 
-// A retake may have put rows beyond `from`. The picture at such a row's position has been taken
-// already, and a list can't have two rows at one position.
+// An older version's retake may have put rows beyond `from`. The picture at such a row's position
+// has been taken already, and a list can't have two rows at one position.
 pub fn Progress.needs_picture_at(self, position: Int) -> Bool {
   claim result == (position >= @from and every row in @list.rows { row.position != position })
 

@@ -108,7 +108,7 @@ fn continued_list(list: Listing, added: [Frame], incomplete: Incomplete?) -> Lis
   claim (every row in list.rows { result.rows.has(row) })
     and every row in added { result.rows.has(row) }
 
-  // The new rows stay last, unless a retake has put a row beyond where the scan had got to.
+  // The new rows stay last, unless an older version's retake has put a row beyond the step.
   var rows = list.rows + added
   rows.sort_by_int(row => row.position)
   Listing(rows, list.highest + added.size, incomplete)

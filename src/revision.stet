@@ -1,7 +1,7 @@
 // Checks the corrections against the list, and revises the list by the pictures that were taken.
 import ./catalog { Frame, shows }
 import ./corrections { Group, Page }
-import ./listing { Listing, is_sound }
+import ./listing { Incomplete, Listing, is_sound }
 import ./refusal { Refusal }
 import ./rig { narrowest_page, width_error }
 import ./spans { Span, gaps }
@@ -23,6 +23,9 @@ pub type Revision {
 }
   claim every j in 0..@pages.size {
     every i in 0..j { @pages[i].position() < @pages[j].position() }
+  }
+  claim if @list.incomplete is some(incomplete) {
+    every page in @pages { page.position() < incomplete.from }
   }
   claim every each in @replacements { each.fits_in(@list.rows, @pages) }
   claim every j in 0..@replacements.size {
@@ -252,6 +255,7 @@ fn Revision.add(edit self, rows: Span, take pages: List<Page>) {
   pages.sort_by_int(page => page.position())
   first_page = @pages.size
   for page in pages {
+    if @list.incomplete is some(incomplete) { check_scanned(page, incomplete) }
     check_between(page, @list.rows.get(rows.start - 1), @list.rows.get(rows.end))
     if @pages.last() is some(earlier) { check_beyond(page, earlier) }
     if @list.highest + @pages.size == Int.max_value() - 1 {
@@ -262,6 +266,16 @@ fn Revision.add(edit self, rows: Span, take pages: List<Page>) {
   }
 
   @replacements.push(Replacement { rows, first_page, end_page: @pages.size })
+}
+
+// A resume takes every page from the step on, whatever has been retaken there.
+fn check_scanned(page: Page, incomplete: Incomplete) {
+  if page.position() >= incomplete.from {
+    fail Refusal {
+      line: page.line,
+      reason: "position {page.position()} isn't before step {incomplete.from}, where the list is incomplete, so resume first",
+    }
+  }
 }
 
 fn check_between(page: Page, above: Frame?, below: Frame?) {
