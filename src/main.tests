@@ -552,3 +552,49 @@ test "a group that's done isn't refused for a page beyond the step" with scenari
     expect retake_with(plain_reel, rows, fixes) == CommandResult { stdout: "{header}{expected}\n" }
   })
 }
+
+const two_page_reel: Str = "negative 220 40 0; gap 300; page 140; gap 25; page 150; gap 300"
+
+// This is the list after `replace 1 1; page 310 440`.
+const retaken_list: Str = """
+  3\t375\t310\t440\tnegative\t109\tretaken
+  2\t540\t464\t616\tnegative\t109\tpage
+  # retired: frame 1
+  # 2 pages, 0 doubtful stretches, 0 steps reversed
+  """
+
+test "a group can't replace a page of one that's done, until that one is deleted" with scenarios {
+  fixes = "replace 3 3; page 300 440; replace 2 2; page 465 615"
+  expected = """
+    4\t370\t300\t440\tnegative\t109\tretaken
+    5\t540\t465\t615\tnegative\t109\tretaken
+    # retired: frames 1 to 3
+    # 2 pages, 0 doubtful stretches, 0 steps reversed
+    """
+
+  with_tool(() => {
+    expect retake_with(two_page_reel, retaken_list, "replace 1 1; page 310 440; {fixes}")
+      == refused(
+        "fix.txt: line 3: frame 3 is a page of the group at line 1, which is done, so delete that group"
+      )
+    expect retake_with(two_page_reel, retaken_list, fixes)
+      == CommandResult { stdout: "{header}{expected}\n" }
+  })
+}
+
+test "a group may replace a page of one that's done, if it has that very page too" with scenarios {
+  fixes = "replace 1 1; page 310 440; replace 3 2; page 310 440; page 465 615"
+  expected = """
+    4\t375\t310\t440\tnegative\t109\tretaken
+    5\t540\t465\t615\tnegative\t109\tretaken
+    # retired: frames 1 to 3
+    # 2 pages, 0 doubtful stretches, 0 steps reversed
+    """
+
+  with_tool(() => {
+    for rows in [retaken_list, expected] {
+      expect retake_with(two_page_reel, rows, fixes)
+        == CommandResult { stdout: "{header}{expected}\n" }
+    }
+  })
+}
