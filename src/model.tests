@@ -266,6 +266,57 @@ const troubled_pages: Str = """
   page 100
   """
 
+// Puts retaken rows among the slices of some stretches, as an older version's list may have.
+fn with_stretches_divided(list: Listing, edit rng: random.Rng) -> Listing {
+  var rows = List<Frame>(), highest = list.highest
+  for row in list.rows {
+    if rows.last() is some(above) and are_one_stretch(above, row) and rng.chance(0.2) {
+      position = above.position + 1
+      highest += 1
+      rows.push(Frame {
+        ..row,
+        number: highest,
+        position,
+        start: position - 50,
+        end: position + 50,
+        kind: :retaken,
+      })
+    }
+
+    rows.push(row)
+  }
+
+  Listing(rows, highest, list.incomplete)
+}
+
+fn revise(list: Listing, fixes: [Fix], reel_length: Int) -> Revision? {
+  Revision(list, corrections.parse(text_of(fixes), reel_length)) catch _ { return none }
+}
+
+test "corrections that were accepted are accepted again, wherever a fault comes" (seed: u32) {
+  var rng = random.new(seed)
+  description = "gap 100\n{troubled_pages}"
+  readings = readings_of(description)
+  var list = with_stretches_divided(scanned(description), edit rng), kept = List<Fix>()
+  for _ in 0..30 {
+    if list.rows.is_empty() { break }
+    fixes =
+      kept + List.filled_by(rng.between(1, 2), _ => draw_fix(list.rows, readings.size, edit rng))
+    revision = revise(list, fixes, readings.size) else continue
+    pictures = List.filled_by(revision.pages.size, at => {
+      steps = revision.pages[at].steps
+      frame_for(Steps { start: steps.start, end: steps.end }, list.highest + at + 1, readings)
+    })
+
+    for count in 0..=pictures.size {
+      expect revise(revision.revised_list(pictures[..count]), fixes, readings.size) is not none
+    }
+
+    list = revision.revised_list(pictures[..rng.between(0, pictures.size)])
+    kept = if rng.chance(0.8) { fixes } else { [] }
+  }
+}
+
 test "however often it's resumed, a scan gives the list that it would have given" (seed: u32) {
   var rng = random.new(seed)
   description = "{invented(8, seed)}{troubled_pages}"
