@@ -16,6 +16,7 @@ None.
 10. `retake` accepts any list that `resume` prints.
 11. Film that reads as pages in two ways is flagged, within README.md's limits.
 12. A retake takes no picture at or after LIST's `# incomplete` step.
+13. Corrections that were accepted are accepted again on the list that they gave, whatever the fault.
 
 ## Other rules
 - The polarity is decided for each frame, since a splice may join negative film to positive. A doubtful frame has that of its own slice, or of the nearest picture if the slice shows no more than noise.
@@ -31,7 +32,7 @@ None.
 - The film is jammed if 16 moves don't get it to where it should be. A stuck glass isn't tried again.
 - The camera is simulated, so no image files are written.
 - A retake or a resume takes a list as malformed unless the program could have printed it like that. Each row is centered and at most 256 steps wide, and the doubtful lines, the retired runs and the summary's counts agree with the rows. Lines may end in CR LF, and the last needs no line end.
-- A group's page "is a `retaken` row" if one has the same START and END. A group that's done still has its lines checked, but isn't checked against the rows or the other groups.
+- A group's page "is a `retaken` row" if one has the same START and END. A group that's done still has its lines checked, but not against the rows or the step.
 - The film between two rows that don't touch belongs to neither. It needs no page or blank, and it ends a run of uncovered steps.
 - A blank may overlap a page, lie outside its group's rows or go past the reel's end.
 - A retake winds no further than its last page. If the glass sticks after a picture, that picture counts, and the exit code is 1 even if it was the last.

@@ -68,6 +68,14 @@ fn Model.accepts(self, fixes: [Fix]) -> Bool {
   true
 }
 
+fn Model.undoes_a_group(self, fixes: [Fix]) -> Bool {
+  finished = fixes.filter(fix => @is_done(fix)).flat_map(fix => fix.pages)
+  fixes.any(fix => @rows_of(fix).any(row => {
+    page = Steps { start: row.start, end: row.end }
+    finished.has(page) and not fix.pages.has(page)
+  }))
+}
+
 fn are_one_stretch(above: Frame, below: Frame) -> Bool {
   above.kind is :doubtful and below.kind is :doubtful and above.end == below.start
 }
@@ -206,13 +214,15 @@ test "retakes agree with the model, and can always be run again" (seed: u32) {
   for _ in 0..12 {
     if model.rows.is_empty() { break }
     if not is_rerun {
-      fixes = List.filled_by(rng.between(1, 3), _ => draw_fix(model.rows, readings.size, edit rng))
+      kept = fixes.filter(fix => model.is_done(fix) and rng.chance(0.7))
+      fixes =
+        kept + List.filled_by(rng.between(1, 3), _ => draw_fix(model.rows, readings.size, edit rng))
     }
 
     pending = fixes.filter(fix => not model.is_done(fix))
     (faulty, trouble) = draw_trouble(description, edit rng)
     result = run(faulty, list, fixes)
-    expect (result is not none) == model.accepts(pending)
+    expect (result is not none) == (model.accepts(pending) and not model.undoes_a_group(fixes))
     (revised, pictures) = result else {
       expect not is_rerun
       continue

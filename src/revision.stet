@@ -179,17 +179,23 @@ fn locate(list: Listing, groups: [Group]) -> List<Located> {
     if row.kind is :retaken { retaken.add(Span { start: row.start, end: row.end }) }
   }
 
-  var pending = List<Located>()
+  var pending = List<Located>(), done_pages = Map<Span, Int>()
   for group in groups {
     is_done = [group.first, group.last].all(n => 1 <= n <= list.highest and not indexes.has(n))
       and group.pages.all(page => retaken.has(page.steps))
-    if not is_done {
+    if is_done {
+      for page in group.pages { done_pages[page.steps] = group.line }
+    } else {
       pending.push(Located { rows: rows_of(group, list.rows, indexes), group })
     }
   }
 
   pending.sort_by_int(each => each.rows.start)
   check_apart(pending)
+  for each in pending {
+    check_undoes_none(list.rows[each.rows.start..each.rows.end], each.group, done_pages)
+  }
+
   pending
 }
 
@@ -233,6 +239,21 @@ fn check_apart(pending: [Located]) {
       fail Refusal {
         line: group.line,
         reason: "frame {group.first} is also in the group at line {pending[i - 1].group.line}",
+      }
+    }
+  }
+}
+
+// A group is done only while its pages are rows, so the file would be refused on the new list if
+// one had left. `done_pages` has the line of each such page's group.
+fn check_undoes_none(rows: [Frame], group: Group, done_pages: Map<Span, Int>) {
+  own = Set.of(group.pages.map(page => page.steps))
+  for row in rows {
+    steps = Span { start: row.start, end: row.end }
+    if done_pages.get(steps) is some(done) and not own.has(steps) {
+      fail Refusal {
+        line: group.line,
+        reason: "frame {row.number} is a page of the group at line {done}, which is done, so delete that group",
       }
     }
   }
