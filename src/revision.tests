@@ -98,6 +98,22 @@ test "74 steps of a group's rows can't be left out" {
   expect refusal_of(fixes) == reason
 }
 
+test "a row that divides a stretch can't be dropped while a group retakes just one side of it" {
+  rows = [row(1, 200, 260, :doubtful), row(3, 210, 310, :retaken), row(2, 260, 320, :doubtful)]
+  joined = "line 1: dropping frame 3 would join the group to more of its doubtful stretch, so put that frame in the group"
+  (fixes, reason) = each(
+    ("replace 1 1; page 200 300; replace 3 3; blank 0 999", joined),
+    ("replace 2 2; page 230 330; replace 3 3; blank 0 999", joined),
+    ("replace 1 1; page 200 300", "accepted"),
+    ("replace 1 3; page 200 300", "accepted"),
+    ("replace 3 3; blank 0 999", "accepted"),
+    ("replace 1 1; blank 0 999; replace 3 3; blank 0 999", "accepted"),
+    ("replace 1 1; page 200 300; replace 3 3; page 220 320", "accepted"),
+  )
+
+  expect refusal_of(fixes, Listing(rows, 3, none)) == reason
+}
+
 test "the frame numbers can't overflow" {
   list = Listing([row(1, 0, 100, :page)], Int.max_value() - 2, none)
   expect refusal_of("replace 1 1; page 0 50", list) == "accepted"
