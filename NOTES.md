@@ -39,5 +39,5 @@ None.
 - A resume judges the film on the way to its step just as a scan does, so it goes on as that scan would have. The rest of a doubtful stretch stays doubtful, even if it's as wide as a page, or its first part has been retaken.
 - If a resume's step is inside a page, as it may be with another reel's LIST, the rest of that page is doubtful. If doubt touches LIST's last row, and that's a page or a retaken page, the slice there is 1 step wide.
 - A doubtful line names consecutive numbers. So a stretch that's resumed after a retake has used some gets two lines, and counts as two in the summary. A retake still takes it as one, and a group has to have both parts.
-- An older version's LIST may have a retaken row beyond its step. A resume lists that page again, unless both pictures would have the same position. If the row falls among a stretch's slices, a retake takes those on either side of it as two stretches.
-- A resume refuses a LIST that doesn't leave a frame number for each step still to be scanned. The numbers end at 2^63 - 2.
+- An older version's LIST may have a retaken row beyond its step. A resume lists that page again, unless both pictures would have the same position. If the row falls among a stretch's slices, a retake takes those on either side of it as two stretches. For rule 13, it refuses a file in which a group with no pages drops that row, while another retakes one side.
+- A resume refuses a LIST that doesn't leave a frame number for each step still to be scanned. The numbers end at 2^63 - 2. A retake refuses a page that has no number left, even if that breaks rule 13, since a fault may use some up.

@@ -196,6 +196,7 @@ fn locate(list: Listing, groups: [Group]) -> List<Located> {
     check_undoes_none(list.rows[each.rows.start..each.rows.end], each.group, done_pages)
   }
 
+  check_joins_none(list.rows, pending)
   pending
 }
 
@@ -221,6 +222,10 @@ fn rows_of(group: Group, rows: [Frame], indexes: Map<Int, Int>) -> Span {
 fn is_inside_a_stretch(rows: [Frame], index: Int) -> Bool {
   above = rows.get(index - 1) else return false
   below = rows.get(index) else return false
+  are_one_stretch(above, below)
+}
+
+fn are_one_stretch(above: Frame, below: Frame) -> Bool {
   above.kind is :doubtful and below.kind is :doubtful and above.end == below.start
 }
 
@@ -255,6 +260,25 @@ fn check_undoes_none(rows: [Frame], group: Group, done_pages: Map<Span, Int>) {
         line: group.line,
         reason: "frame {row.number} is a page of the group at line {done}, which is done, so delete that group",
       }
+    }
+  }
+}
+
+// An older version's list may have a retaken row inside a stretch. A group with no pages drops its
+// rows whatever the fault, which could leave an unfinished group with only part of that stretch.
+fn check_joins_none(rows: [Frame], pending: [Located]) {
+  if pending.is_empty() { return }
+  dropped = pending.filter(each => each.group.pages.is_empty()).map(each => each.rows)
+  kept = gaps(dropped, Span { start: 0, end: rows.size })
+  for at in 1..kept.size {
+    (above, below) = (kept[at - 1], kept[at])
+    if not are_one_stretch(rows[above.end - 1], rows[below.start]) { continue }
+    beside = pending.first_where(
+      each => each.rows.end == above.end or each.rows.start == below.start
+    ) else continue
+    fail Refusal {
+      line: beside.group.line,
+      reason: "dropping frame {rows[above.end].number} would join the group to more of its doubtful stretch, so put that frame in the group",
     }
   }
 }
