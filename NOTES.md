@@ -1,7 +1,7 @@
 # Notes
 
 ## Open questions
-None.
+- Which matters more: no new flags on undamaged reels, or flagging all of the film that reads in two ways? Three narrow pages close together read just like a narrow page and a wide one with a gutter. The first two are flagged, and flagging the third would be a new flag on an undamaged reel. So for now it's listed, and README.md gives that as a limit. The wide page is still whole in a picture.
 
 ## Rules that must always hold
 1. The positions of a list's rows strictly increase, however many retakes, resumes and faults there have been.
@@ -23,8 +23,8 @@ None.
 - A picture is seen at once if it differs from the film's rims by 8 levels. A fainter one is seen if it keeps to one side of them for long enough, which takes 35 steps at 2 levels, and is then doubtful. Anything else is blank film, and so is a speck of 1 or 2 steps. A page with more than 8 steps that differ by less than 24 levels is doubtful, and so is one with a band that looks blank, but averages 3 levels over 4 steps.
 - A measured width may be 6 steps outside 80 to 192 and still be a page, to allow for blur.
 - A blank band under 16 steps wide is plainly a gap only if it has bare margins on both sides, and leaves the film's rims as they are. Otherwise it may be a joint or fog on a page. If it's also under 9 steps wide, it's a boundary only with a page on each side.
-- A boundary is certain if it's a gap of 18 steps or more, or a plain gap of 6. One of 3 to 5 steps is certain only if its margins are wide. Any other boundary is flagged if the film would also read as pages without it, however faint or unlikely those are. Boundaries within 12 steps of each other count as one.
-- That doubt goes on to a boundary which the film can't do without. But where two narrow pages could be one wide page, and the first is flagged already, the second may be listed.
+- A boundary is certain if it's a gap of 18 steps or more, or a plain gap of 6. One of 3 to 5 steps is certain only if its margins are wide. Any other boundary is flagged if the film would also read as pages without it, however faint or unlikely those are. So two pages that could be one wide page may be doubtful even with a gap of 5 steps between them.
+- A doubtful stretch goes on to a boundary that the film can't do without, within README.md's limits.
 - A page is doubtful if it has a band of 4 steps with no print that's plain to see, and room for a page on either side of it. A joint, fog or noise there could hide a seam.
 - Doubtful pieces with less than 64 steps of blank film between them are one stretch.
 - Where a doubtful stretch touches a page, its slice at that edge is 1 step wide, so that the picture shows 128 steps of the page.

@@ -66,7 +66,7 @@ Free the film, and carry on:
     4      872       799    946  negative  107   page
     # 4 pages, 0 doubtful stretches, 0 steps reversed
 
-It winds to the step on the `# incomplete` line without taking pictures, and scans from there to the reel's end. The new pictures are numbered on from the list's highest number, retired or not, and the summary counts only this run's reversing. The new rows come last, unless a retake has put a row beyond them: the rows are always in order of position, and a position that has a row gets no second picture.
+It winds to the step on the `# incomplete` line without taking pictures, and scans from there to the reel's end. The new pictures are numbered on from the list's highest number, retired or not, and the summary counts only this run's reversing. The new rows come last, unless an older version's retake has put a row beyond them: the rows are always in order of position, and a position that has a row gets no second picture.
 
 If the machine fails again, the exit code is 1. The list then has the pictures so far and a new `# incomplete` line, so it can be resumed in turn. If it failed on the way, the step is the old one.
 
@@ -108,6 +108,9 @@ These are refused before the film moves, with exit code 2, the file's name and a
 - a malformed line or group, or a page that's too wide or past the reel's end;
 - a FIRST or LAST that isn't a row, LAST above FIRST, a row in two groups, or a group with only part of a doubtful stretch;
 - a new position that isn't strictly between those of the rows on either side of its group, equals another, or comes before one of an earlier group;
+- a page whose position is at or after the step on LIST's `# incomplete` line, though it may end beyond it. Resume first;
+- a group that would replace a page of a group that's done, unless it has that very page too. Delete the one that's done;
+- a group that would be left with part of a stretch, because another drops the row that divides it. Only an older version's list has such a row;
 - 74 or more consecutive steps of a group's rows that none of its pages or blanks covers;
 - a LIST that's malformed, lacks its summary, has positions out of order, or has a number missing or repeated.
 
@@ -130,8 +133,13 @@ A splice, fog or a gutter takes up no film. It lies on what follows, starting OF
 - A motor step is 0.2 mm, the camera sees 256 steps, and a page is 80 to 192 steps wide. Anything narrower or wider is still captured, as a doubtful stretch, unless it reads like pages. A foldout with a wide gutter may be listed as two pages, and a scrap that touches a page as a part of it, with no flag.
 - A doubtful stretch of up to 64 steps gets a single capture, which shows at least 96 steps on either side of it.
 - A stretch's pictures reach 96 steps beyond it, or 128 where it touches a page. A page that sticks out further may be whole in none of them.
-- The sensors can't tell a wide gutter from the seam between two touching pages. So a run of pages may be cut at a gutter with no flag, if its real boundary is hidden or weaker. A splice's joint inside a wide gutter reads like a gap, and cuts a page too.
-- A wide page with a wide gutter near its middle reads just like two narrow pages that touch. Both are flagged, unless the recent pages were alike and under 100 steps wide. On such a reel, the wide page is cut in two with no flag.
+- The sensors can't tell a gutter from the seam between two touching pages. So a boundary that isn't plainly a gap is flagged if the film would also read as pages without it. That's common where a page with a gutter touches another. The rule has these limits:
+  - **A hidden boundary gives no second reading.** An overlap hides one, and so can a joint or fog on it, or a gutter at a page's edge if the gap there is under 3 steps. The pages there may then get wrong edges, or be cut at a gutter, with no flag.
+  - **Among narrow pages,** a wide page with a gutter or a joint near its middle may be cut in two with no flag. That's when the recent pages were alike and under 100 steps wide, even if there has been only one.
+  - **Just after a narrow page,** with a gap of under 6 steps, such a wide page reads like two more. Its second half may be listed as a page, but it's whole in a picture.
+  - **Boundaries within 12 steps count as one,** so an edge may be about that far out with no flag.
+  - **A joint inside a gutter** may still read like a gap, and cut the page, on a positive whose dense level is under 40.
+- **The narrowest gap at which a page with a gutter gets its true edges or a flag is 7 steps.** That's on ordinary film with noise of up to 3, and not among narrow pages. Noise of 4 can hide a narrow gap, and takes 12 steps. With gaps of 3 to 6, up to 5 in 10,000 such pages are only partly flagged or have an edge out, and about one in a million is cut. With narrower gaps, wrong edges are common, and a gutter on each of two neighbors can cut a page.
 - A reel of touching pages up to about 100 steps wide can be flagged whole.
 - Two overlapping pages that fit in one picture show no seam, so they're listed as one page, as 0.2% of an invented reel's are. Both are whole in the picture.
 - Fog isn't flagged where no picture shows through it, since it then reads just like tape or a change of film. So a fogged page can be passed over on film with under about 24 levels between clear and dense.
@@ -164,6 +172,7 @@ Of a retake and a resume:
 
 Of a retake:
 - A row leaves the list only if it's between the FIRST and LAST of a group, and each of that group's pages is whole in the picture of a new row. That a finished group's rows do leave is only tested.
+- If LIST has an `# incomplete` line, no picture is taken at or after its step.
 
 Of a resume, where "the step" is the one on LIST's `# incomplete` line:
 - Every row of LIST is in the new list, unchanged, and the retired numbers are the same.
@@ -178,21 +187,22 @@ Of a resume, where "the step" is the one on LIST's `# incomplete` line:
 - The simulator checks that the glass, the lamp and the labels are used properly.
 
 ## What's only tested
-- **Judging the film.** That covers faint pictures, the polarity, the boundaries, and which readings set the lamp. The dynamic program's least costs are compared with trying every layout, and whole scans with the reels' descriptions:
-  - On ordinary film, every undamaged page is found or flagged, and is whole in a picture, even if pages touch. So is a page with a gutter that has gaps beside it, on a reel of pages 100 steps wide or more.
+- **Judging the film.** That covers faint pictures, the polarity, the boundaries, and which readings set the lamp. The dynamic program's least costs, and the rule on a second reading, are compared with trying every layout. Whole scans are compared with the reels' descriptions:
+  - On ordinary film, every undamaged page is found or flagged, and is whole in a picture, even if pages touch. So is a page with a gutter that has gaps of 7 steps or more beside it, on a reel of pages 100 steps wide or more. If they're at most 140 wide, so is one with narrower gaps, whose gutter is 15 steps or more from its edges.
+  - So is a page between gaps with a splice 30 steps or more from its edges, on film with at least 48 levels between clear and dense, and noise of up to 4.
   - Two narrow pages that touch aren't listed as one, with noise of up to 15 and a splice, fog or a gutter on their seam.
   - A frame on a page has that page's polarity, even if it's doubtful and another kind of film is in its picture. That's on film with at least 48 levels between clear and dense, and noise of up to 4.
   - On film with as little as 24 levels between clear and dense, and noise of up to 4, no page is passed over or cut, with or without fog.
 - **How little it reverses.** It doesn't without splices, and it takes back at most 6 steps for each splice.
-- **The rest of a retake.** That covers reading the list and the corrections, the refusals, skipping groups that are done, and a retaken page's film and lamp. Rounds of drawn corrections, with jams and a stuck glass, are compared with a slow model, and corrections that were accepted have to be accepted again on the list that they gave.
+- **The rest of a retake.** That covers reading the list and the corrections, the refusals, skipping groups that are done, and a retaken page's film and lamp. Rounds of drawn corrections, with jams and a stuck glass, are compared with a slow model, and corrections that were accepted have to be accepted again on the list that they gave, wherever the fault came, even as their file grows.
 - **The rest of a resume.** That covers the refusals, the exact step after a fault, the doubtful lines, and that `retake` reads the printed list. Scans that are resumed after drawn faults, or after every picture, are compared with a scan that had no fault, with and without retakes in between. The two can differ a little where a splice's slip lets the sensors see a haze sooner. In 500 damaged reels that were resumed after every picture, that once moved the slices of a stretch.
 - That a working machine gets to the end of the reel, the printing of the list, and the rest of the simulator.
 
-On a million invented pages, 93.2% were found to within 12 steps, and 6.5% were flagged, mostly for fog, overlaps or width. The other 0.23% got wrong edges with no flag, mostly where two overlapping pages fit in one picture. 20 pages of ordinary width weren't whole in any picture. Nearly all of those had a false boundary next to a hidden one, such as a wide gutter beside an overlap.
+On a million invented pages, 92.8% were found to within 12 steps, and 7.0% were flagged, mostly for fog, overlaps or width. The other 0.22% got wrong edges with no flag, mostly where two overlapping pages fit in one picture. 21 pages of ordinary width weren't whole in any picture. All of those had a false boundary next to a hidden one, such as a wide gutter beside an overlap.
 
 That scan took about 5 seconds and 140 MB. Retaking its doubtful stretches takes a little less time, and 250 MB. Resuming it takes as long as the scan, wherever it stopped, and up to about 300 MB. A real reel has about a thousand pages.
 
-Thin film is harder than the tests show. Of a million pages with 45 to 90 levels between clear and dense, and a band of fog up to 30 steps wide on 30% of them, 47 got wrong edges or were only partly flagged, and 2 were cut. With fog on half of the pages, a few in 100,000 were passed over at 16 levels, and 1.4% at 8.
+Thin film is harder than the tests show. Of a million pages with 45 to 90 levels between clear and dense, and a band of fog up to 30 steps wide on 30% of them, 3 got wrong edges, and none was cut. With fog on half of the pages, a few in 100,000 were passed over at 16 levels, and 1.4% at 8.
 
 With noise of 7 or more, most pages are flagged, and an edge that isn't may be 25 steps out.
 
