@@ -139,7 +139,7 @@ A splice, fog or a gutter takes up no film. It lies on what follows, starting OF
   - **Just after a narrow page,** with a gap of under 6 steps, such a wide page reads like two more. Its second half may be listed as a page, but it's whole in a picture.
   - **Boundaries within 12 steps count as one,** so an edge may be about that far out with no flag.
   - **A joint inside a gutter** may still read like a gap, and cut the page, on a positive whose dense level is under 40.
-- **The narrowest gap at which a page with a gutter gets its true edges or a flag is 7 steps.** That's on ordinary film with noise of up to 3, and not among narrow pages. Noise of 4 can hide a narrow gap, and takes 12 steps. With gaps of 3 to 6, up to 5 in 10,000 such pages are only partly flagged or have an edge out, and about one in a million is cut. With narrower gaps, wrong edges are common, and a gutter on each of two neighbors can cut a page.
+- **The narrowest gap at which a page with a gutter gets its true edges or a flag is 7 steps.** That's on ordinary film with noise of up to 3, and not among narrow pages. Noise of 4 can hide a narrow gap, and takes 12 steps. With gaps of 3 to 6, up to about 5 in 10,000 such pages are only partly flagged or have an edge out, and about one in a million is cut. With narrower gaps, 1 or 2 in 100 get wrong edges, and a gutter on each of two neighbors can cut a page.
 - A reel of touching pages up to about 100 steps wide can be flagged whole.
 - Two overlapping pages that fit in one picture show no seam, so they're listed as one page, as 0.2% of an invented reel's are. Both are whole in the picture.
 - Fog isn't flagged where no picture shows through it, since it then reads just like tape or a change of film. So a fogged page can be passed over on film with under about 24 levels between clear and dense.
