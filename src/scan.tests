@@ -329,7 +329,7 @@ test "a wide gutter in the middle of a wide page doesn't cut it" {
   expect pages_in(description).all(page => page.is_whole_in(frames))
 }
 
-// NOTES.md asks the owner about reels of narrower pages.
+// README.md's limits leave out reels of narrower pages.
 type UsualWidth = Int where 100 <= it <= 192
 type GutterWidth = Int where 1 <= it <= 30
 
