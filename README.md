@@ -128,11 +128,16 @@ These are refused before the film moves, with exit code 2, the file's name and a
 A splice, fog or a gutter takes up no film. It lies on what follows, starting OFFSET steps on. `#` begins a comment.
 
 ## Limits
-- The film is a text file that describes a reel, and the finder sees it only through the sensors.
-- Neither `retake` nor `resume` can tell whether a LIST came from this REEL.
-- A motor step is 0.2 mm, the camera sees 256 steps, and a page is 80 to 192 steps wide. Anything narrower or wider is still captured, as a doubtful stretch, unless it reads like pages. A foldout with a wide gutter may be listed as two pages, and a scrap that touches a page as a part of it, with no flag.
+- The film is a text file that describes a reel, and the finder sees it only through the sensors. The camera is simulated too, so no image files are written.
+- A REEL or a CORRECTIONS file that begins with a byte-order mark is refused at line 1. One in a LIST is ignored.
+- LIST is taken on trust. Neither `retake` nor `resume` can tell whether it came from this REEL. A step inside one of its `page` rows is accepted, though no run prints one, and a list that has lost its `# incomplete` line looks finished.
+- A retake can retire the only whole picture of a page whose other part is a `page` row. Put that row in the group.
+- A group that was never carried out counts as done if other groups retired its FIRST and LAST and retook its pages. The rows between those two then stay.
+- A page that touches a brighter film gets too little light.
+- A motor step is 0.2 mm, the camera sees 256 steps, and a page is 80 to 192 steps wide. Anything narrower or wider is still captured, as a doubtful stretch, unless it reads like pages. A foldout with a gutter, even one of only 3 steps, may be listed as two pages, and a scrap that touches a page as a part of it, with no flag.
 - A doubtful stretch of up to 64 steps gets a single capture, which shows at least 96 steps on either side of it.
-- A stretch's pictures reach 96 steps beyond it, or 128 where it touches a page. A page that sticks out further may be whole in none of them.
+- A stretch's pictures reach 96 steps beyond it, or where it touches a page, 128 into a page before it and 127 into one after it. A page that sticks out further may be whole in none of them.
+- Doubtful pieces under 64 steps apart are occasionally listed as two stretches, as on the reel `gap 102; page 241; gap 14; splice 18 46; page 150; page 141; page 147; gutter 4 152; page 354; gap 300`, where a semicolon stands for a new line.
 - The sensors can't tell a gutter from the seam between two touching pages. So a boundary that isn't plainly a gap is flagged if the film would also read as pages without it. That's common where a page with a gutter touches another. The rule has these limits:
   - **A hidden boundary gives no second reading.** An overlap hides one, and so can a joint or fog on it, or a gutter at a page's edge if the gap there is under 3 steps. The pages there may then get wrong edges, or be cut at a gutter, with no flag.
   - **Among narrow pages,** a wide page with a gutter or a joint near its middle may be cut in two with no flag. That's when the recent pages were alike and under 100 steps wide, even if there has been only one.

@@ -1,10 +1,11 @@
-// Finds the places where one page might end and the next begin. Some are false, such as a wide
-// gutter, and the planner chooses among them.
+// Finds the places where one page might end and the next begin. Some are false, such as a gutter,
+// and the planner chooses among them.
 import ./columns { Column, Look, blank_length, noise_range }
 import ./rig { Polarity, narrowest_page, width_error }
 
 // A seam is the unprinted band that the margins of two touching pages make. A narrower one is just
-// the gutter between two columns of print, and a wider one doesn't say where the boundary is.
+// the gutter between two columns of print, and a wider one doesn't say where the boundary is. Even
+// a gutter of 3 steps can pass for a seam, and so cut a foldout.
 const narrowest_seam = 4
 const widest_seam = 20
 

@@ -34,7 +34,7 @@ spec fn is_centered(frame: Frame) -> Bool {
 }
 
 // Where doubt touches a page, the boundary may be false. So the slice there is a single step, and
-// its picture shows as much of that page as it can.
+// its picture shows 128 steps of a page before it, or 127 of one after it.
 spec fn meet_safely(first: Frame, second: Frame) -> Bool {
   if first.end == second.start and first.kind != second.kind {
     if first.kind is :doubtful {

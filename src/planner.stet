@@ -38,7 +38,9 @@ pub fn Planner.next(edit self, ahead: [Column]) -> Verdict {
   blank = blank_length(ahead.first_items(sensor_lead - haze.longest_delay))
 
   // Film that looks blank between two doubtful pieces may be a part of a page that's too faint to
-  // see, so if it's short, it joins them.
+  // see, so if it's short, it joins them. Occasionally it doesn't: what follows is judged again
+  // once the blank film is passed over, and a page may turn out to be doubtful when more is in
+  // sight.
   may_join = @behind is not :clear and blank < min(overlap_stride, ahead.size)
   if blank == 0 or may_join {
     picture = ahead[blank..]

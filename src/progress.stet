@@ -3,7 +3,7 @@ import ./catalog { Frame }
 import ./listing { Listing }
 import ./refusal { Refusal }
 
-// The scan that made `list` had dealt with all the film before `from`.
+// The scan that made `list` is trusted to have dealt with all the film before `from`.
 pub type Progress { pub readonly list: Listing, pub readonly from: Int }
 
 pub fn Progress.at_start() -> Progress { Progress { list: Listing([], 0, none), from: 0 } }

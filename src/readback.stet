@@ -1,5 +1,8 @@
-// Reads a position list back. Anything that the program couldn't have printed is refused, since
-// a list that has lost a line could get a number used twice.
+// Reads a position list back. It's refused unless its lines agree with one another, since a list
+// that has lost a row could get a number used twice.
+//
+// Beyond that, it's taken on trust. The `# incomplete` step may be anywhere, even inside a page's
+// row, and a list that has lost that line looks finished.
 import ./catalog { Frame, Kind }
 import ./drive { Fault }
 import ./listing { Incomplete, Listing }

@@ -79,6 +79,7 @@ pub spec fn is_picture_of(frame: Frame, page: Page, number: Int) -> Bool {
 }
 
 // Whether each row is still in `now`, or else every page of its group is whole in a new picture.
+// That leaves out a page that the group doesn't give, even if only those rows showed it whole.
 pub spec fn Revision.loses_no_page(self, now: [Frame]) -> Bool {
   every index, row in @list.rows {
     now.has(row) or any each in @replacements {
@@ -181,6 +182,7 @@ fn locate(list: Listing, groups: [Group]) -> List<Located> {
 
   var pending = List<Located>(), done_pages = Map<Span, Int>()
   for group in groups {
+    // The list doesn't say which group retired a frame, so one may only look done.
     is_done = [group.first, group.last].all(n => 1 <= n <= list.highest and not indexes.has(n))
       and group.pages.all(page => retaken.has(page.steps))
     if is_done {

@@ -224,6 +224,8 @@ fn Run.capture_page(edit self, width: rig.PageWidth, polarity: Polarity) {
 
   position = @catalog.next_position(width)
   if @progress.needs_picture_at(position) { @drive.stop_at(position) }
+
+  // The page's edges blur into the film beside it, so if that's brighter, the lamp is set too low.
   lamp = lamp_for(@track.between(@catalog.done, @catalog.done + width))
   @capture(:page, width, polarity, lamp)
 }
