@@ -8,6 +8,12 @@ fn with_tool(scene: fn()) {
   scenarios.run(main, autostart: false, files: [("one", "positive 201 0 0\npage 100\n")], scene)
 }
 
+fn refused(message: Str) -> CommandResult {
+  CommandResult { exit_code: 2, stderr: "framefinder: {message}\n" }
+}
+
+// Scanning a reel, and inventing one.
+
 test "a reel is read from a file" with scenarios {
   with_tool(() => {
     expect run_command("scan one") == CommandResult {
@@ -89,6 +95,21 @@ test "invent prints the reel for its options" with scenarios {
   })
 }
 
+// The tests of retakes and of resumes share these.
+
+const overlap_reel: Str = "negative 220 40 0; gap 300; page 140; gap 25; page 130; overlap 30; page 141; gap 25; page 150; gap 300"
+
+const plain_reel: Str = "negative 220 40 0; gap 300; page 140; gap 25; page 150; gap 25; page 130; gap 30; page 145; gap 300"
+
+const jammed_list: Str = """
+  1\t370\t299\t441\tnegative\t109\tpage
+  2\t540\t464\t616\tnegative\t109\tpage
+  # 2 pages, 0 doubtful stretches, 4 steps reversed
+  # incomplete from 639: the film is jammed
+  """
+
+// Retaking pages.
+
 // The reel and the corrections have semicolons between their lines, and `rows` has no header.
 fn retake_with(description: Str, rows: Str, fixes: Str) -> CommandResult {
   write_file("reel.txt", description.replace(";", "\n"))
@@ -96,8 +117,6 @@ fn retake_with(description: Str, rows: Str, fixes: Str) -> CommandResult {
   write_file("fix.txt", fixes.replace(";", "\n"))
   run_command("retake reel.txt list.tsv fix.txt")
 }
-
-const overlap_reel: Str = "negative 220 40 0; gap 300; page 140; gap 25; page 130; overlap 30; page 141; gap 25; page 150; gap 300"
 
 const overlap_list: Str = """
   1\t370\t299\t441\tnegative\t109\tpage
@@ -278,10 +297,6 @@ test "a jam leaves some groups unfinished, and the same corrections then finish 
   })
 }
 
-fn refused(message: Str) -> CommandResult {
-  CommandResult { exit_code: 2, stderr: "framefinder: {message}\n" }
-}
-
 test "a retake's refusal names the file, and any line" with scenarios {
   fixes = "replace 2 5; page 465 595; page 565 706"
   with_tool(() => {
@@ -299,21 +314,120 @@ test "a retake's refusal names the file, and any line" with scenarios {
   })
 }
 
+test "a page beyond an incomplete list's step is refused until the scan is resumed" with scenarios {
+  with_tool(() => {
+    expect retake_with(plain_reel, jammed_list, "replace 2 2; page 465 615; page 642 770")
+      == refused(
+        "fix.txt: line 3: position 706 isn't before step 639, where the list is incomplete, so resume first"
+      )
+  })
+}
+
+test "a retaken page may end beyond the step, but its position has to be before it" with scenarios {
+  description =
+    "negative 220 40 0; gap 300; page 130; overlap 30; page 140; gap 25; page 150; gap 300"
+  rows = """
+    1\t329\t299\t359\tnegative\t109\tdoubtful
+    2\t389\t359\t419\tnegative\t109\tdoubtful
+    # doubtful from 299 to 419: frames 1 to 2
+    # 0 pages, 1 doubtful stretch, 0 steps reversed
+    # incomplete from 419: the film is jammed
+    """
+  expected = """
+    3\t365\t300\t430\tnegative\t109\tretaken
+    4\t418\t349\t488\tnegative\t109\tretaken
+    # retired: frames 1 to 2
+    # 2 pages, 0 doubtful stretches, 0 steps reversed
+    # incomplete from 419: the film is jammed
+    """
+
+  with_tool(() => {
+    expect retake_with(description, rows, "replace 1 2; page 300 430; page 349 489") == refused(
+      "fix.txt: line 3: position 419 isn't before step 419, where the list is incomplete, so resume first"
+    )
+    expect retake_with(description, rows, "replace 1 2; page 300 430; page 349 488")
+      == CommandResult { stdout: "{header}{expected}\n" }
+  })
+}
+
+test "a group that's done isn't refused for a page beyond the step" with scenarios {
+  rows = """
+    1\t370\t299\t441\tnegative\t109\tpage
+    3\t540\t465\t615\tnegative\t109\tretaken
+    4\t706\t642\t770\tnegative\t109\tretaken
+    # retired: frame 2
+    # 3 pages, 0 doubtful stretches, 0 steps reversed
+    # incomplete from 639: the film is jammed
+    """
+  fixes = "replace 2 2; page 465 615; page 642 770; replace 1 1; page 300 440"
+  expected = """
+    5\t370\t300\t440\tnegative\t109\tretaken
+    3\t540\t465\t615\tnegative\t109\tretaken
+    4\t706\t642\t770\tnegative\t109\tretaken
+    # retired: frames 1 to 2
+    # 3 pages, 0 doubtful stretches, 0 steps reversed
+    # incomplete from 639: the film is jammed
+    """
+
+  with_tool(() => {
+    expect retake_with(plain_reel, rows, fixes) == CommandResult { stdout: "{header}{expected}\n" }
+  })
+}
+
+const two_page_reel: Str = "negative 220 40 0; gap 300; page 140; gap 25; page 150; gap 300"
+
+// This is the list after `replace 1 1; page 310 440`.
+const retaken_list: Str = """
+  3\t375\t310\t440\tnegative\t109\tretaken
+  2\t540\t464\t616\tnegative\t109\tpage
+  # retired: frame 1
+  # 2 pages, 0 doubtful stretches, 0 steps reversed
+  """
+
+test "a group can't replace a page of one that's done, until that one is deleted" with scenarios {
+  fixes = "replace 3 3; page 300 440; replace 2 2; page 465 615"
+  expected = """
+    4\t370\t300\t440\tnegative\t109\tretaken
+    5\t540\t465\t615\tnegative\t109\tretaken
+    # retired: frames 1 to 3
+    # 2 pages, 0 doubtful stretches, 0 steps reversed
+    """
+
+  with_tool(() => {
+    expect retake_with(two_page_reel, retaken_list, "replace 1 1; page 310 440; {fixes}")
+      == refused(
+        "fix.txt: line 3: frame 3 is a page of the group at line 1, which is done, so delete that group"
+      )
+    expect retake_with(two_page_reel, retaken_list, fixes)
+      == CommandResult { stdout: "{header}{expected}\n" }
+  })
+}
+
+test "a group may replace a page of one that's done, if it has that very page too" with scenarios {
+  fixes = "replace 1 1; page 310 440; replace 3 2; page 310 440; page 465 615"
+  expected = """
+    4\t375\t310\t440\tnegative\t109\tretaken
+    5\t540\t465\t615\tnegative\t109\tretaken
+    # retired: frames 1 to 3
+    # 2 pages, 0 doubtful stretches, 0 steps reversed
+    """
+
+  with_tool(() => {
+    for rows in [retaken_list, expected] {
+      expect retake_with(two_page_reel, rows, fixes)
+        == CommandResult { stdout: "{header}{expected}\n" }
+    }
+  })
+}
+
+// Resuming a scan.
+
 // The reel has semicolons between its lines, and `rows` has no header.
 fn resume_with(description: Str, rows: Str) -> CommandResult {
   write_file("reel.txt", description.replace(";", "\n"))
   write_file("list.tsv", "{header}{rows}\n")
   run_command("resume reel.txt list.tsv")
 }
-
-const plain_reel: Str = "negative 220 40 0; gap 300; page 140; gap 25; page 150; gap 25; page 130; gap 30; page 145; gap 300"
-
-const jammed_list: Str = """
-  1\t370\t299\t441\tnegative\t109\tpage
-  2\t540\t464\t616\tnegative\t109\tpage
-  # 2 pages, 0 doubtful stretches, 4 steps reversed
-  # incomplete from 639: the film is jammed
-  """
 
 const finished_list: Str = """
   1\t370\t299\t441\tnegative\t109\tpage
@@ -490,111 +604,5 @@ test "a stretch that's resumed after a retake has two lines, and is retaken as o
       == 0
     expect retake_with(overlap_reel, expected, "replace 2 3; page 465 595")
       == refused("fix.txt: line 1: the group has only part of a doubtful stretch")
-  })
-}
-
-test "a page beyond an incomplete list's step is refused until the scan is resumed" with scenarios {
-  with_tool(() => {
-    expect retake_with(plain_reel, jammed_list, "replace 2 2; page 465 615; page 642 770")
-      == refused(
-        "fix.txt: line 3: position 706 isn't before step 639, where the list is incomplete, so resume first"
-      )
-  })
-}
-
-test "a retaken page may end beyond the step, but its position has to be before it" with scenarios {
-  description =
-    "negative 220 40 0; gap 300; page 130; overlap 30; page 140; gap 25; page 150; gap 300"
-  rows = """
-    1\t329\t299\t359\tnegative\t109\tdoubtful
-    2\t389\t359\t419\tnegative\t109\tdoubtful
-    # doubtful from 299 to 419: frames 1 to 2
-    # 0 pages, 1 doubtful stretch, 0 steps reversed
-    # incomplete from 419: the film is jammed
-    """
-  expected = """
-    3\t365\t300\t430\tnegative\t109\tretaken
-    4\t418\t349\t488\tnegative\t109\tretaken
-    # retired: frames 1 to 2
-    # 2 pages, 0 doubtful stretches, 0 steps reversed
-    # incomplete from 419: the film is jammed
-    """
-
-  with_tool(() => {
-    expect retake_with(description, rows, "replace 1 2; page 300 430; page 349 489") == refused(
-      "fix.txt: line 3: position 419 isn't before step 419, where the list is incomplete, so resume first"
-    )
-    expect retake_with(description, rows, "replace 1 2; page 300 430; page 349 488")
-      == CommandResult { stdout: "{header}{expected}\n" }
-  })
-}
-
-test "a group that's done isn't refused for a page beyond the step" with scenarios {
-  rows = """
-    1\t370\t299\t441\tnegative\t109\tpage
-    3\t540\t465\t615\tnegative\t109\tretaken
-    4\t706\t642\t770\tnegative\t109\tretaken
-    # retired: frame 2
-    # 3 pages, 0 doubtful stretches, 0 steps reversed
-    # incomplete from 639: the film is jammed
-    """
-  fixes = "replace 2 2; page 465 615; page 642 770; replace 1 1; page 300 440"
-  expected = """
-    5\t370\t300\t440\tnegative\t109\tretaken
-    3\t540\t465\t615\tnegative\t109\tretaken
-    4\t706\t642\t770\tnegative\t109\tretaken
-    # retired: frames 1 to 2
-    # 3 pages, 0 doubtful stretches, 0 steps reversed
-    # incomplete from 639: the film is jammed
-    """
-
-  with_tool(() => {
-    expect retake_with(plain_reel, rows, fixes) == CommandResult { stdout: "{header}{expected}\n" }
-  })
-}
-
-const two_page_reel: Str = "negative 220 40 0; gap 300; page 140; gap 25; page 150; gap 300"
-
-// This is the list after `replace 1 1; page 310 440`.
-const retaken_list: Str = """
-  3\t375\t310\t440\tnegative\t109\tretaken
-  2\t540\t464\t616\tnegative\t109\tpage
-  # retired: frame 1
-  # 2 pages, 0 doubtful stretches, 0 steps reversed
-  """
-
-test "a group can't replace a page of one that's done, until that one is deleted" with scenarios {
-  fixes = "replace 3 3; page 300 440; replace 2 2; page 465 615"
-  expected = """
-    4\t370\t300\t440\tnegative\t109\tretaken
-    5\t540\t465\t615\tnegative\t109\tretaken
-    # retired: frames 1 to 3
-    # 2 pages, 0 doubtful stretches, 0 steps reversed
-    """
-
-  with_tool(() => {
-    expect retake_with(two_page_reel, retaken_list, "replace 1 1; page 310 440; {fixes}")
-      == refused(
-        "fix.txt: line 3: frame 3 is a page of the group at line 1, which is done, so delete that group"
-      )
-    expect retake_with(two_page_reel, retaken_list, fixes)
-      == CommandResult { stdout: "{header}{expected}\n" }
-  })
-}
-
-test "a group may replace a page of one that's done, if it has that very page too" with scenarios {
-  fixes = "replace 1 1; page 310 440; replace 3 2; page 310 440; page 465 615"
-  expected = """
-    4\t375\t310\t440\tnegative\t109\tretaken
-    5\t540\t465\t615\tnegative\t109\tretaken
-    # retired: frames 1 to 3
-    # 2 pages, 0 doubtful stretches, 0 steps reversed
-    """
-
-  with_tool(() => {
-    for rows in [retaken_list, expected] {
-      expect retake_with(two_page_reel, rows, fixes)
-        == CommandResult { stdout: "{header}{expected}\n" }
-    }
   })
 }
