@@ -14,6 +14,12 @@ fn refused(message: Str) -> CommandResult {
 
 // Scanning a reel, and inventing one.
 
+// The reel has semicolons between its lines.
+fn scan_with(description: Str) -> CommandResult {
+  write_file("reel.txt", description.replace(";", "\n"))
+  run_command("scan reel.txt")
+}
+
 test "a reel is read from a file" with scenarios {
   with_tool(() => {
     expect run_command("scan one") == CommandResult {
@@ -57,6 +63,60 @@ test "undamaged narrow pages aren't flagged, even 4 steps apart" with scenarios 
   })
 }
 
+test "a stretch's last slice is one step wide where it touches a page" with scenarios {
+  description = "gap 300; page 130; overlap 30; page 140; page 150; gap 300"
+  expected = """
+    1\t329\t299\t359\tnegative\t107\tdoubtful
+    2\t389\t359\t419\tnegative\t107\tdoubtful
+    3\t449\t419\t479\tnegative\t107\tdoubtful
+    4\t509\t479\t539\tnegative\t107\tdoubtful
+    5\t539\t539\t540\tnegative\t107\tdoubtful
+    6\t615\t540\t691\tnegative\t107\tpage
+    # doubtful from 299 to 540: frames 1 to 5
+    # 1 page, 1 doubtful stretch, 0 steps reversed
+    """
+
+  with_tool(() => {
+    expect scan_with(description) == CommandResult { stdout: "{header}{expected}\n" }
+  })
+}
+
+test "a gutter between narrow gaps is flagged, from a slice of one step" with scenarios {
+  description =
+    "gap 300; page 135; gap 2; page 108; gap 2; gutter 20 46; page 107; gap 2; page 113; gap 300"
+  expected = """
+    1\t367\t299\t435\tnegative\t107\tpage
+    2\t435\t435\t436\tnegative\t107\tdoubtful
+    3\t463\t436\t491\tnegative\t107\tdoubtful
+    4\t518\t491\t546\tnegative\t107\tdoubtful
+    5\t574\t546\t602\tnegative\t107\tdoubtful
+    6\t630\t602\t658\tnegative\t107\tdoubtful
+    7\t686\t658\t714\tnegative\t107\tdoubtful
+    8\t742\t714\t770\tnegative\t107\tdoubtful
+    # doubtful from 435 to 770: frames 2 to 8
+    # 1 page, 1 doubtful stretch, 0 steps reversed
+    """
+
+  with_tool(() => {
+    expect scan_with(description) == CommandResult { stdout: "{header}{expected}\n" }
+  })
+}
+
+test "splices, a change of film and a scrap are listed, with the steps reversed" with scenarios {
+  description = "negative 200 40 0; gap 40; splice 2 49; page 100; gap 40; splice 20; gap 30; positive 121 20 0; gap 30; page 150; gap 60; page 30; gap 100"
+  expected = """
+    1\t90\t39\t141\tnegative\t120\tpage
+    2\t315\t239\t391\tpositive\t200\tpage
+    3\t465\t449\t481\tpositive\t200\tdoubtful
+    # doubtful from 449 to 481: frame 3
+    # 2 pages, 1 doubtful stretch, 6 steps reversed
+    """
+
+  with_tool(() => {
+    expect scan_with(description) == CommandResult { stdout: "{header}{expected}\n" }
+  })
+}
+
 test "a fault exits with 1, and the list says that it's incomplete" with scenarios {
   expected = """
     1\t50\t0\t101\tpositive\t120\tpage
@@ -74,6 +134,26 @@ test "a fault exits with 1, and the list says that it's incomplete" with scenari
   })
 }
 
+test "a fault in a doubtful stretch leaves its first slices in the list" with scenarios {
+  input = "negative 220 40 0; gap 300; page 130; overlap 30; stuck-glass; page 140; gap 300"
+  expected = """
+    1\t329\t299\t359\tnegative\t109\tdoubtful
+    2\t389\t359\t419\tnegative\t109\tdoubtful
+    3\t449\t419\t480\tnegative\t109\tdoubtful
+    # doubtful from 299 to 480: frames 1 to 3
+    # 0 pages, 1 doubtful stretch, 0 steps reversed
+    # incomplete from 480: the glass won't open
+    """
+
+  with_tool(() => {
+    expect run_command("scan", input: input.replace(";", "\n")) == CommandResult {
+      exit_code: 1,
+      stdout: "{header}{expected}\n",
+      stderr: "framefinder: the glass won't open, so the list is incomplete\n",
+    }
+  })
+}
+
 test "wrong input exits with 2" with scenarios {
   with_tool(() => {
     expect run_command("scan x")
@@ -83,6 +163,8 @@ test "wrong input exits with 2" with scenarios {
       stderr: "framefinder: line 2: a width has to be at least 1\n",
     }
 
+    expect scan_with("gap 300; page 130; overlap 130; page 140")
+      == refused("line 3: an overlap has to follow a page that's wider than it")
     expect run_command("rewind").exit_code == 2
   })
 }
@@ -91,6 +173,10 @@ test "invent prints the reel for its options" with scenarios {
   with_tool(() => {
     expect run_command("invent --pages 3 --seed 9")
       == CommandResult { stdout: films.invented(3, 9) }
+    expect run_command("invent --pages 4 --seed 9") == CommandResult {
+      stdout: "negative 189 40 4\ngap 747\npage 125\ngap 30\npage 132\npage 135\ngap 6\npage 118\ngap 448\n",
+    }
+
     expect run_command("invent --pages -1").exit_code == 2
   })
 }
@@ -420,6 +506,34 @@ test "a group may replace a page of one that's done, if it has that very page to
   })
 }
 
+test "a row that divides a stretch can't be dropped while one side is retaken" with scenarios {
+  description = "negative 220 40 0; gap 300; page 130; overlap 30; page 141; gap 300"
+  rows = """
+    3\t365\t300\t430\tnegative\t109\tretaken
+    5\t450\t420\t481\tnegative\t109\tdoubtful
+    4\t470\t400\t541\tnegative\t109\tretaken
+    6\t511\t481\t542\tnegative\t109\tdoubtful
+    # doubtful from 420 to 542: frames 5 to 6
+    # retired: frames 1 to 2
+    # 2 pages, 1 doubtful stretch, 0 steps reversed
+    """
+
+  with_tool(() => {
+    expect retake_with(description, rows, "replace 6 6; page 410 541; replace 4 4; blank 400 541")
+      == refused(
+        "fix.txt: line 1: dropping frame 4 would join the group to more of its doubtful stretch, so put that frame in the group"
+      )
+  })
+}
+
+test "a retake reads all its files first, and then checks them in order" with scenarios {
+  with_tool(() => {
+    expect retake_with("leaf", "leaf", "leaf").stderr.starts_with("framefinder: reel.txt: line 1")
+    expect run_command("retake reel.txt list.tsv x") == refused("\"x\": no such file or folder")
+    expect retake_with("gap 5", "leaf", "leaf").stderr.starts_with("framefinder: list.tsv: line 2")
+  })
+}
+
 // Resuming a scan.
 
 // The reel has semicolons between its lines, and `rows` has no header.
@@ -511,6 +625,26 @@ test "a resume keeps the retakes, and numbers on from a retired number" with sce
 
   with_tool(() => {
     expect resume_with(mixed_reel, rows) == CommandResult { stdout: "{header}{expected}\n" }
+  })
+}
+
+test "a resumed page goes before an older version's row beyond the step" with scenarios {
+  description = "negative 220 40 0; gap 300; page 140; gap 25; page 150; gap 25; page 130; gap 300"
+  rows = """
+    1\t370\t299\t441\tnegative\t109\tpage
+    2\t705\t640\t770\tnegative\t109\tretaken
+    # 2 pages, 0 doubtful stretches, 0 steps reversed
+    # incomplete from 441: the glass won't open
+    """
+  expected = """
+    1\t370\t299\t441\tnegative\t109\tpage
+    3\t540\t464\t616\tnegative\t109\tpage
+    2\t705\t640\t770\tnegative\t109\tretaken
+    # 3 pages, 0 doubtful stretches, 0 steps reversed
+    """
+
+  with_tool(() => {
+    expect resume_with(description, rows) == CommandResult { stdout: "{header}{expected}\n" }
   })
 }
 

@@ -121,6 +121,42 @@ test "the frame numbers can't overflow" {
     == "line 3: there's no frame number left for this page"
 }
 
+test "of several faults, the one that's refused doesn't depend on where its line is" {
+  rows = [
+    row(1, 0, 100, :page),
+    row(2, 200, 300, :page),
+    row(3, 400, 460, :doubtful),
+    row(9, 410, 510, :retaken),
+    row(4, 460, 520, :doubtful),
+    row(8, 600, 700, :retaken),
+    row(5, 800, 900, :page),
+  ]
+
+  // Each fault is refused before those above it, though its lines come after theirs.
+  faults = [
+    ("replace 1 1; blank 0 1", "no page or blank covers"),
+    ("replace 2 2; page 0 1", "isn't after that of frame 1"),
+    ("replace 3 3; page 400 460; replace 9 9; blank 0 999", "would join the group"),
+    ("replace 6 6; page 600 700; replace 8 8; blank 0 999", "which is done"),
+    ("replace 5 5; blank 0 999; replace 5 5; blank 0 999", "is also in the group"),
+    ("replace 7 5; blank 0 999", "isn't a row"),
+  ]
+
+  last = each(0..faults.size)
+  fixes = faults[..last + 1].map(fault => fault.0).join(";")
+  expect refusal_of(fixes, Listing(rows, 9, none)).contains(faults[last].1)
+}
+
+test "a group's rows are checked in the file's order, and its pages in the film's" {
+  expect refusal_of("replace 3 4; blank 0 999; replace 6 1; blank 0 999")
+    == "line 1: the group has only part of a doubtful stretch"
+
+  list = Listing(sample().rows, 9, listing.Incomplete { from: 600, fault: :jammed })
+  expect refusal_of("replace 4 4; page 700 701; page 0 1", list)
+    == "line 3: position 0 isn't after that of frame 3"
+  expect refusal_of("replace 4 4; page 700 701", list).ends_with("so resume first")
+}
+
 test "a group replaces its rows once it has all its pictures, and at once if it needs none" {
   fixes =
     "replace 1 1; page 0 100; replace 4 8; page 320 420; page 500 600; replace 7 7; blank 0 999"
