@@ -1,6 +1,7 @@
 // The record of what has been captured. It accounts for the film in order, a stretch at a time,
 // from the reel's start. So in a resumed scan, it also has the frames that needed no new picture.
 import ./rig { Lamp, Polarity, overlap_stride, view_width, widest_page }
+import ./spans { Span }
 
 pub type Kind = page | doubtful | retaken
 
@@ -15,6 +16,8 @@ pub data Frame {
   polarity: Polarity,
   lamp: Lamp,
 }
+
+pub fn Frame.steps(self) -> Span { Span { start: @start, end: @end } }
 
 // `first` and `last` are the numbers of the frames that cover it.
 pub data Stretch { start: Int, end: Int, first: Int, last: Int }

@@ -177,7 +177,7 @@ fn locate(list: Listing, groups: [Group]) -> List<Located> {
     invariant every number, at in indexes { 0 <= at < index and list.rows[at].number == number }
 
     indexes[row.number] = index
-    if row.kind is :retaken { retaken.add(Span { start: row.start, end: row.end }) }
+    if row.kind is :retaken { retaken.add(row.steps()) }
   }
 
   var pending = List<Located>(), done_pages = Map<Span, Int>()
@@ -256,7 +256,7 @@ fn check_apart(pending: [Located]) {
 fn check_undoes_none(rows: [Frame], group: Group, done_pages: Map<Span, Int>) {
   own = Set.of(group.pages.map(page => page.steps))
   for row in rows {
-    steps = Span { start: row.start, end: row.end }
+    steps = row.steps()
     if done_pages.get(steps) is some(done) and not own.has(steps) {
       fail Refusal {
         line: group.line,
@@ -347,7 +347,7 @@ fn check_beyond(page: Page, earlier: Page) {
 }
 
 fn check_covered(rows: [Frame], group: Group) {
-  listed = rows.map(row => Span { start: row.start, end: row.end })
+  listed = rows.map(row => row.steps())
   all_film = Span { start: 0, end: Int.max_value() }
   accounted_for = gaps(listed, all_film) + group.blanks + group.pages.map(page => page.steps)
   if gaps(accounted_for, all_film).first_where(run => run.width() >= forgotten_width) is some(run) {
