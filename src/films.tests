@@ -8,10 +8,15 @@ import ./rig { Reading }
 // Reads a description that has semicolons between its lines.
 pub fn reel_of(description: Str) -> reel.Reel { reel.parse(description.replace(";", "\n")) }
 
+// Collects all that `write` passes to the function that it's given.
+pub fn written_by(write: fn(fn([u8]))) -> Text {
+  var bytes = List<u8>()
+  write(piece => bytes.extend(piece))
+  bytes.utf8_lossy()
+}
+
 pub fn invented(pages: u32, seed: u32) -> Text {
-  var description = List<u8>()
-  invent.describe_reel(pages, seed, lines => description.extend(lines))
-  description.utf8_lossy()
+  written_by(add => invent.describe_reel(pages, seed, add))
 }
 
 pub fn readings_of(description: Str) -> List<Reading> {

@@ -5,9 +5,9 @@ import ./catalog { Frame }
 import ./corrections
 import ./films { invented, readings_of, reel_of }
 import ./listing { Listing }
+import ./lists { pictures_of, printed, printed_scan }
 import ./progress { Progress }
 import ./readback
-import ./report
 import ./resume
 import ./retake
 import ./revision { Revision }
@@ -194,13 +194,7 @@ fn run(description: Str, list: Listing, fixes: [Fix]) -> (Listing, List<Picture>
   revision = Revision(list, corrections.parse(text_of(fixes), film.length)) catch _ { return none }
   var machine = Simulator.new(film)
   outcome = with Machine = edit machine { retake.retake_pages(revision) }
-  (read_back(outcome.list, outcome.steps_reversed), machine.pictures)
-}
-
-fn read_back(list: Listing, steps_reversed: Int) -> Listing {
-  var printed = List<u8>()
-  report.write_listing(list, steps_reversed, line => printed.extend(line))
-  readback.parse(printed)
+  (readback.parse(printed(outcome.list, outcome.steps_reversed)), machine.pictures)
 }
 
 test "retakes agree with the model, and can always be run again" (seed: u32) {
@@ -229,8 +223,7 @@ test "retakes agree with the model, and can always be run again" (seed: u32) {
     }
 
     taken = model.retake(pending, readings, trouble)
-    expect pictures
-      == taken.map(row => Picture { number: row.number, position: row.position, lamp: row.lamp })
+    expect pictures == pictures_of(taken)
     expect revised.rows == model.rows
     expect revised.retired().flat_map(span => List.filled_by(span.width(), i => span.start + i))
       == model.retired
@@ -241,9 +234,7 @@ test "retakes agree with the model, and can always be run again" (seed: u32) {
 
 fn scanned(description: Str) -> Listing {
   outcome = with Machine = Simulator.new(reel_of(description)) { scan.scan_reel() }
-  var printed = List<u8>()
-  report.write_scan(outcome, line => printed.extend(line))
-  readback.parse(printed)
+  readback.parse(printed_scan(outcome))
 }
 
 // Checks what holds of every resume. The new list comes back by way of its printed form.
@@ -252,13 +243,12 @@ fn resumed(description: Str, list: Listing) -> Listing {
   progress = Progress(list, film.length)
   var machine = Simulator.new(film)
   outcome = with Machine = edit machine { resume.resume_scan(progress) }
-  continued = read_back(outcome.list, outcome.steps_reversed)
+  continued = readback.parse(printed(outcome.list, outcome.steps_reversed))
   expect continued.rows.filter(row => row.number <= list.highest) == list.rows
   expect continued.retired() == list.retired()
   added = continued.rows.filter(row => row.number > list.highest)
   expect added.all(row => row.start >= progress.from)
-  expect machine.pictures
-    == added.map(row => Picture { number: row.number, position: row.position, lamp: row.lamp })
+  expect machine.pictures == pictures_of(added)
   continued
 }
 

@@ -1,4 +1,5 @@
 import ./listing { Incomplete }
+import ./lists { row }
 
 fn jammed_from(from: Int) -> Incomplete { Incomplete { from, fault: :jammed } }
 
@@ -22,16 +23,7 @@ test "a frame number has to be left for each step that's still to be scanned" {
 }
 
 test "pictures are needed from the step on, except where a row has one" {
-  rows = [1, 5, 8].map(position => Frame {
-    number: position,
-    position,
-    start: position,
-    end: position + 1,
-    kind: :retaken,
-    polarity: :negative,
-    lamp: 100,
-  })
-
+  rows = [1, 5, 8].map(at => row(at, at, at + 1, :retaken))
   progress = Progress(Listing(rows, 8, jammed_from(4)), 100)
   position = each(0..10)
   expect progress.needs_picture_at(position) == (position is 4 | 6 | 7 | 9)

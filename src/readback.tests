@@ -1,4 +1,5 @@
 import ./films { invented, reel_of }
+import ./lists { printed_scan }
 import ./rig { Machine }
 import ./scan
 import ./simulator { Simulator }
@@ -43,9 +44,7 @@ test "whatever a scan prints is read back" (pages: u8, seed: u32) {
   ending = each("", "jam; page 100", "stuck-glass; page 100")
   film = reel_of("{invented(pages % 12, seed)}{ending}")
   outcome = with Machine = Simulator.new(film) { scan.scan_reel() }
-  var printed = List<u8>()
-  report.write_scan(outcome, line => printed.extend(line))
-  list = parse(printed)
+  list = parse(printed_scan(outcome))
   expect list.rows == outcome.catalog.frames and list.highest == list.rows.size
   expect list.incomplete?.fault == outcome.fault
 }

@@ -1,14 +1,4 @@
-import ./catalog { Kind }
-
-fn row(number: Int, start: Int, end: Int, kind: Kind) -> Frame {
-  Frame { number, position: (start + end) / 2, start, end, kind, polarity: :negative, lamp: 109 }
-}
-
-fn printed(list: Listing, steps_reversed: Int) -> Text {
-  var lines = List<u8>()
-  write_listing(list, steps_reversed, line => lines.extend(line))
-  lines.utf8_lossy()
-}
+import ./lists { printed, row }
 
 test "retired numbers come after the doubtful stretches, and a retaken row counts as a page" {
   rows = [row(7, 0, 100, :retaken), row(2, 100, 200, :page), row(3, 300, 340, :doubtful)]

@@ -1,7 +1,7 @@
-import ./catalog { Kind }
 import ./films { reel_of }
+import ./lists { pictures_of, row }
 import ./rig { Machine }
-import ./simulator { Picture, Simulator }
+import ./simulator { Simulator }
 
 // A scan finds these at 299 to 441, 464 to 616 and 639 to 771.
 const three_pages: Str =
@@ -9,10 +9,6 @@ const three_pages: Str =
 
 // A scan covers these by slices that meet at 299, 359, 420, 481 and 542.
 const overlapping: Str = "negative 220 40 0; gap 300; page 130; overlap 30; page 141; gap 300"
-
-fn row(number: Int, start: Int, end: Int, kind: Kind) -> Frame {
-  Frame { number, position: (start + end) / 2, start, end, kind, polarity: :negative, lamp: 109 }
-}
 
 fn stuck_from(from: Int, rows: [Frame]) -> Listing {
   highest = rows.map(row => row.number).max() else 0
@@ -26,8 +22,7 @@ fn resume(description: Str, list: Listing) -> Listing {
   outcome = with Machine = edit machine { resume_scan(Progress(list, film.length)) }
   added = outcome.list.rows.filter(row => not list.rows.has(row))
   expect outcome.steps_reversed == machine.steps_reversed
-  expect machine.pictures
-    == added.map(row => Picture { number: row.number, position: row.position, lamp: row.lamp })
+  expect machine.pictures == pictures_of(added)
   outcome.list
 }
 

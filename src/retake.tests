@@ -1,21 +1,12 @@
 import ./films { reel_of }
+import ./lists { row }
 import ./rig { Polarity }
 import ./simulator { Picture, Simulator }
 
 // The list has one row, which any pages may replace.
 fn revision_for(pages: Str, reel_length: Int) -> Revision {
-  row = Frame {
-    number: 1,
-    position: 0,
-    start: 0,
-    end: 1,
-    kind: :doubtful,
-    polarity: :negative,
-    lamp: 1,
-  }
-
   fixes = "replace 1 1; {pages}".replace(";", "\n")
-  Revision(Listing([row], 1, none), corrections.parse(fixes, reel_length))
+  Revision(Listing([row(1, 0, 1, :doubtful)], 1, none), corrections.parse(fixes, reel_length))
 }
 
 fn retake(description: Str, pages: Str) -> (Outcome, List<Picture>) {

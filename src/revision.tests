@@ -1,8 +1,4 @@
-import ./catalog { Kind }
-
-fn row(number: Int, start: Int, end: Int, kind: Kind) -> Frame {
-  Frame { number, position: (start + end) / 2, start, end, kind, polarity: :negative, lamp: 100 }
-}
+import ./lists { row }
 
 // Frames 6 and 9 are retired. The positions are 50, 230, 290, 370, 550, 720 and 790.
 fn sample() -> Listing {

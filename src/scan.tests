@@ -2,7 +2,8 @@ import random
 import ./catalog { Frame }
 import ./films { invented, readings_of, reel_of }
 import ./listing { Incomplete, Listing }
-import ./simulator { Picture, Simulator }
+import ./lists { pictures_of }
+import ./simulator { Simulator }
 
 data Move { steps: Int, reached: Int }
 
@@ -30,12 +31,7 @@ fn scan(description: Str) -> Outcome {
   }
 
   expect outcome.steps_reversed == machine.steps_reversed
-  expect machine.pictures == outcome.catalog.frames.map(frame => Picture {
-    number: frame.number,
-    position: frame.position,
-    lamp: frame.lamp,
-  })
-
+  expect machine.pictures == pictures_of(outcome.catalog.frames)
   outcome
 }
 
