@@ -214,6 +214,6 @@ With noise of 7 or more, most pages are flagged, and an edge that isn't may be 2
 ## The code
 `rig` declares the machine. `reel`, `optics`, `simulator` and `invent` simulate it, and the finder sees none of them. Readings go through `columns` and `haze` into `track`, and on through `breaks`, `boundaries` and `planner`. `scan` acts on the verdicts, through `drive` and `exposure`, and records them in `catalog`. `coverage` is only for proofs.
 
-For a retake, `readback` reads the list into a `listing`, and `revision` checks the `corrections` against it. `retake` takes the pictures, and `revision` puts them in the list. `report` prints every command's list.
+For a retake, `readback` reads the list into a `listing`, and `vetting` checks the `corrections` against it. `retake` takes the pictures, and `revision` puts them in the list. `report` prints every command's list.
 
 For a resume, `progress` checks the list and says which pictures are still needed, `scan` takes them, and `resume` puts them in the list.
