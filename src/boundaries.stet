@@ -5,7 +5,7 @@
 // on, and the rest is worked out again when more film has been seen. Costs can mislead, so a piece
 // never ends at a boundary that the film could do without.
 import ./breaks { Break, certain, firm, most_murky_columns }
-import ./rig { narrowest_page, widest_page, width_error }
+import ./rig { narrowest_measured, widest_measured }
 import ./widths { Widths }
 
 // Passing over a break costs its strength, and cutting at it costs what it lacks of
@@ -117,8 +117,8 @@ fn Lookahead.would_cut(self, piece: Piece, from: Size, to: Size) -> Bool {
 fn Lookahead.could_be_page(self, from: Size, to: Size) -> Bool {
   width = @breaks[to].start - @breaks[from].end
   is_partly_seen = (@starts_midway and from == 0) or (@is_open and to == @breaks.size - 1)
-  width <= widest_page + width_error
-    and (is_partly_seen or width >= narrowest_page - width_error)
+  width <= widest_measured
+    and (is_partly_seen or width >= narrowest_measured)
     and @breaks[from + 1..to].all(inner => inner.strength < certain)
 }
 
@@ -150,10 +150,10 @@ inline fn Lookahead.each_choice(self, from: Size, rest: [Int?], offer: fn(Choice
     last = @breaks[to]
     width = last.start - first.end
     murky = last.murky_before - first.murky_before
-    if width > widest_page + width_error or murky > most_murky_columns { break }
+    if width > widest_measured or murky > most_murky_columns { break }
 
     is_unfinished = @is_open and to == @breaks.size - 1
-    if rest[to] is some(later) and (is_unfinished or width >= narrowest_page - width_error) {
+    if rest[to] is some(later) and (is_unfinished or width >= narrowest_measured) {
       oddness = if is_unfinished { 0 } else { @widths.oddness(width) }
       weakness = max(free_cut_strength - last.strength, 0)
       cost = oddness + cost_per_strength * (passed_over + weakness) + later

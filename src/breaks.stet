@@ -1,7 +1,7 @@
 // Finds the places where one page might end and the next begin. Some are false, such as a gutter,
 // and the planner chooses among them.
 import ./columns { Column, Look, blank_length, noise_range }
-import ./rig { Polarity, narrowest_page, width_error }
+import ./rig { Polarity, narrowest_measured, narrowest_page }
 
 // A seam is the unprinted band that the margins of two touching pages make. A narrower one is just
 // the gutter between two columns of print, and a wider one doesn't say where the boundary is. Even
@@ -82,9 +82,10 @@ pub fn find_breaks(columns: [Column], polarity: Polarity) -> List<Break> {
 // Whether what looks like one page could be two narrow ones. Their seam needn't be a break, since a
 // joint, fog or noise can hide it, but it would leave a band with no print that's plain to see.
 pub fn may_be_two_pages(page: [Column]) -> Bool {
-  if page.size < 2 * narrowest_page - width_error { return false }
+  // The two would be measured together, so only one width can come out short.
+  if page.size < narrowest_page + narrowest_measured { return false }
 
-  side = narrowest_page - width_error - narrowest_seam / 2
+  side = narrowest_measured - narrowest_seam / 2
   noise = noise_range(page)
   var band = 0
   for column in page[side..page.size - side] {

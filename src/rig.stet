@@ -11,14 +11,17 @@ pub type Reading = [u8; sensor_count]
 
 pub type Polarity = positive | negative
 
-// Only a picture of this width is taken for a page.
+// How wide a page really is.
 pub const narrowest_page = 80
 pub const widest_page = 192
 
 // How far blur and uneven margins can put a measured width from the true one.
-pub const width_error = 6
+const width_error = 6
 
-pub type PageWidth = Int where narrowest_page - width_error <= it <= widest_page + width_error
+// Only a picture that's measured to be this wide is taken for a page.
+pub const narrowest_measured = narrowest_page - width_error
+pub const widest_measured = widest_page + width_error
+pub type PageWidth = Int where narrowest_measured <= it <= widest_measured
 
 // The sensors are this far ahead of the middle of the camera's view, so this is the lookahead.
 pub const sensor_lead = 640

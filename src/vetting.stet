@@ -3,11 +3,11 @@ import ./catalog { Frame }
 import ./corrections { Group, Page }
 import ./listing { Incomplete, Listing }
 import ./refusal { Refusal }
-import ./rig { narrowest_page, width_error }
+import ./rig { narrowest_measured }
 import ./spans { Span, gaps }
 
 // A scan lists a page as narrow as this, so this much film can't be left out by accident.
-const forgotten_width = narrowest_page - width_error
+const forgotten_width = narrowest_measured
 
 // A group that isn't done yet, with the indexes of its rows in the list, and its pages in film
 // order.

@@ -1,5 +1,5 @@
 // Learns how wide the recent pages have been, as a hint for boundaries that are hard to see.
-import ./rig { widest_page, width_error }
+import ./rig { widest_measured }
 
 // An odd width is a hint and no more, so its cost is capped.
 const steps_per_cost = 3
@@ -24,6 +24,4 @@ pub fn Widths.oddness(self, width: Int) -> Int {
 pub fn Widths.is_very_odd(self, width: Int) -> Bool { @oddness(width) == most_cost }
 
 // Whether two of the recent pages together could be taken for one.
-pub fn Widths.are_narrow(self) -> Bool {
-  @usual is some(usual) and 2 * usual <= widest_page + width_error
-}
+pub fn Widths.are_narrow(self) -> Bool { @usual is some(usual) and 2 * usual <= widest_measured }
