@@ -42,25 +42,30 @@ fn Piece.end(self) -> Size {
 data Choice { piece: Piece, cost: Int }
 
 pub fn Lookahead.first_piece(self) -> Piece {
+  // The picture's start has gone by in doubt, so the rest of it can't be a page.
+  if @starts_midway { return @doubt_through(1) }
+
   rest = @least_costs()
   var choices = List<Choice>()
   @each_choice(0, rest, choice => choices.push(choice))
   best = choices.min_by(choice => choice.cost) else panic("a layout can always start in doubt")
   :page(end) = best.piece else return @doubt_through(1)
 
+  // A page is listed only if no layout that's nearly as cheap disagrees, and the film can't do
+  // without its boundary. Otherwise the doubt takes in all the places where that might be.
   var is_clear = not @is_disputed(best.piece), farthest = end
   for rival in choices {
-    if rival.cost >= best.cost + safe_lead { continue }
-    match rival.piece {
-      :page(other) if (@breaks[other].start - @breaks[end].start).abs() <= same_boundary_steps => {}
-      :page(other) | :doubt(other) => {
-        is_clear = false
-        farthest = max(farthest, other)
-      }
+    if rival.cost < best.cost + safe_lead and not @is_page_ending_near(rival.piece, end) {
+      is_clear = false
+      farthest = max(farthest, rival.piece.end())
     }
   }
 
   if is_clear { best.piece } else { @doubt_through(farthest) }
+}
+
+fn Lookahead.is_page_ending_near(self, piece: Piece, at: Size) -> Bool {
+  piece is :page(end) and (@breaks[end].start - @breaks[at].start).abs() <= same_boundary_steps
 }
 
 // Returns a doubtful piece that goes at least as far as this break, and ends where a page can
@@ -114,13 +119,24 @@ fn Lookahead.would_cut(self, piece: Piece, from: Size, to: Size) -> Bool {
   not is_among_narrow and not is_half_flagged
 }
 
-fn Lookahead.could_be_page(self, from: Size, to: Size) -> Bool {
+// How the film between two breaks would do as one page. If it's `out_of_reach`, so is the film up
+// to any later break.
+type Fit = too_narrow | page | out_of_reach
+
+// A page has a page's width, unless a part of it is out of sight, and no certain break inside it.
+inline fn Lookahead.fit(self, from: Size, to: Size) -> Fit {
   width = @breaks[to].start - @breaks[from].end
-  is_partly_seen = (@starts_midway and from == 0) or (@is_open and to == @breaks.size - 1)
-  width <= widest_measured
-    and (is_partly_seen or width >= narrowest_measured)
-    and @breaks[from + 1..to].all(inner => inner.strength < certain)
+  if width > widest_measured { return :out_of_reach }
+
+  is_partly_seen = (@starts_midway and from == 0) or @is_open_at(to)
+  if width < narrowest_measured and not is_partly_seen { return :too_narrow }
+  if @breaks[from + 1..to].any(inner => inner.strength >= certain) { :out_of_reach } else { :page }
 }
+
+fn Lookahead.could_be_page(self, from: Size, to: Size) -> Bool { @fit(from, to) is :page }
+
+// Whether the picture may go on beyond this break.
+fn Lookahead.is_open_at(self, at: Size) -> Bool { @is_open and at == @breaks.size - 1 }
 
 // Returns the first firm break at or after this one. The last break is always firm.
 fn Lookahead.firm_break_from(self, first: Size) -> Size {
@@ -148,19 +164,16 @@ inline fn Lookahead.each_choice(self, from: Size, rest: [Int?], offer: fn(Choice
   var passed_over = 0
   for to in from + 1..@breaks.size {
     last = @breaks[to]
-    width = last.start - first.end
-    murky = last.murky_before - first.murky_before
-    if width > widest_measured or murky > most_murky_columns { break }
+    fit = @fit(from, to)
+    if fit is :out_of_reach or last.murky_before - first.murky_before > most_murky_columns { break }
 
-    is_unfinished = @is_open and to == @breaks.size - 1
-    if rest[to] is some(later) and (is_unfinished or width >= narrowest_measured) {
-      oddness = if is_unfinished { 0 } else { @widths.oddness(width) }
+    if fit is :page and rest[to] is some(later) {
+      oddness = if @is_open_at(to) { 0 } else { @widths.oddness(last.start - first.end) }
       weakness = max(free_cut_strength - last.strength, 0)
       cost = oddness + cost_per_strength * (passed_over + weakness) + later
       offer(Choice { piece: :page(to), cost })
     }
 
-    if last.strength >= certain { break }
     passed_over += last.strength
   }
 

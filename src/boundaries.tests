@@ -52,7 +52,7 @@ test "doubt that began before the lookahead doesn't end at what may be a gutter"
   (seam, end) = each((70, 3), (110, 1))
   var lookahead = seams([(30, 15), (seam, 6)], seam + 110)
   lookahead.starts_midway = true
-  expect lookahead.doubt_through(1) == :doubt(end)
+  expect lookahead.doubt_through(1) == :doubt(end) and lookahead.first_piece() == :doubt(end)
 }
 
 test "only a firm break can part a page from a doubtful piece" {

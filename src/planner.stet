@@ -1,5 +1,5 @@
 // Decides what the next stretch of film is: blank, a page or doubtful.
-import ./boundaries { Lookahead }
+import ./boundaries { Lookahead, Piece }
 import ./breaks { certain, find_breaks, may_be_two_pages }
 import ./columns { Column, blank_length, has_picture_at, leading_polarity }
 import ./haze
@@ -50,7 +50,7 @@ pub fn Planner.next(edit self, ahead: [Column]) -> Verdict {
     is_open = ahead.size == sensor_lead and breaks[last].start + certain > picture.size
     starts_midway = @behind is :unfinished_doubt
     lookahead = Lookahead { breaks, is_open, widths: @widths, starts_midway }
-    match first_piece(picture, lookahead) {
+    match doubt_a_hidden_seam(lookahead.first_piece(), lookahead, picture) {
       :doubt(end) if is_open and end == last => {
         // Stop well short, since a break at the very end of the lookahead wouldn't have been found.
         @behind = :unfinished_doubt
@@ -74,11 +74,9 @@ pub fn Planner.next(edit self, ahead: [Column]) -> Verdict {
   :blank(blank)
 }
 
-fn first_piece(picture: [Column], lookahead: Lookahead) -> boundaries.Piece {
-  if lookahead.starts_midway { return lookahead.doubt_through(1) }
-
-  // The recent widths can't rule out two narrow pages, since those may come at any time.
-  piece = lookahead.first_piece()
+// Turns a page into a doubtful piece if it could be two narrow ones whose seam isn't a break. The
+// recent widths can't rule that out, since narrow pages may come at any time.
+fn doubt_a_hidden_seam(piece: Piece, lookahead: Lookahead, picture: [Column]) -> Piece {
   if piece is :page(end) and may_be_two_pages(picture[..lookahead.breaks[end].start]) {
     return lookahead.doubt_through(end)
   }
