@@ -25,10 +25,15 @@ const narrowest_haze = 4
 // A picture with more than this is doubtful.
 pub const most_murky_columns = 8
 
-// A firm break is believed by itself, while a weaker one needs a page on both sides. No page
-// reaches across a certain one, which only a gap can be.
+// A break's strength says how likely it is to be a boundary. A firm break is believed by itself,
+// while a weaker one needs a page on both sides. No page reaches across a certain one, which only a
+// gap can be.
 pub const firm = 9
 pub const certain = 16
+
+// Each step of a gap adds 1 to its strength, so one that's this wide needs no help from margins.
+const firm_gap_width = firm
+pub const certain_gap_width = certain
 
 // A page before the break would end at `start`, and a page after it would begin at `end`.
 // `murky_before` counts the murky columns before it, apart from those in gaps.
@@ -105,12 +110,15 @@ fn run_length(columns: [Column], belongs: fn(Look) -> Bool) -> Size {
 fn gap_strength(columns: [Column], start: Size, end: Size) -> Size {
   before = paper_count(columns[..start].last_items(widest_margin))
   after = paper_count(columns[end..].first_items(widest_margin))
-  if end - start < firm and min(before, after) < narrowest_margin { return 0 }
-  strength = end - start + 2 * (before + after)
-  if end - start >= certain or is_plain_gap(columns, start, end) { return strength }
+  width = end - start
+  if width < firm_gap_width and min(before, after) < narrowest_margin { return 0 }
+
+  // False margins do no harm where the width alone makes the gap certain.
+  strength = width + 2 * (before + after)
+  if width >= certain_gap_width or is_plain_gap(columns, start, end) { return strength }
 
   // Margins that may be false can make a break, but not a firm one.
-  max(end - start, min(strength, firm - 1))
+  max(width, min(strength, firm - 1))
 }
 
 // Whether a blank band is bare film between two margins, and not a joint or fog lying on a page.
@@ -158,27 +166,28 @@ fn seam_strength(columns: [Column], start: Size, end: Size) -> Size {
   band = columns[start..end]
 
   // On thin film it may be half of the band, so only what's nearer the brightest paper counts.
-  brightest = band.max_by(column => strength_of(column)) else return 0
-  least = max((strength_of(brightest) + print) / 2, print + print / 8 + 1)
+  brightest = band.max_by(column => absolute_contrast(column)) else return 0
+  least = max((absolute_contrast(brightest) + print) / 2, print + print / 8 + 1)
 
   // What lies between the margins needn't stand out: a hairline gap blurs to the level of print.
-  first = band.find_where(column => strength_of(column) >= least) else return 0
-  last = band.find_last_where(column => strength_of(column) >= least) else return 0
+  first = band.find_where(column => absolute_contrast(column) >= least) else return 0
+  last = band.find_last_where(column => absolute_contrast(column) >= least) else return 0
   if last + 1 - first < narrowest_seam { return 0 }
 
   // However wide it is, it may be a gutter.
   min(paper_count(band), certain - 1)
 }
 
-fn strength_of(column: Column) -> Int { Int(column.contrast).abs() }
+// How far the picture is from the rims, whatever the polarity.
+fn absolute_contrast(column: Column) -> Int { Int(column.contrast).abs() }
 
 fn mean_contrast(columns: [Column]) -> Int {
-  columns.sum(column => strength_of(column)) / columns.size
+  columns.sum(column => absolute_contrast(column)) / columns.size
 }
 
 fn highest_contrast(columns: [Column]) -> Int {
   var highest = 0
-  for column in columns { highest = max(highest, strength_of(column)) }
+  for column in columns { highest = max(highest, absolute_contrast(column)) }
   highest
 }
 

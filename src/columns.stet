@@ -77,10 +77,10 @@ pub inline fn summed_contrast(reading: Reading) -> Int {
   total - (Int(reading[0]) + reading[sensor_count - 1]) * (sensor_count - 2) / 2
 }
 
-inline fn look_of(strength: Int, spread: Int) -> Look {
-  if strength < visible_contrast { return :empty }
-  if strength < firm_contrast { return :faint }
-  if spread <= 7 + strength / 32 { :paper } else { :print }
+inline fn look_of(absolute_contrast: Int, spread: Int) -> Look {
+  if absolute_contrast < visible_contrast { return :empty }
+  if absolute_contrast < firm_contrast { return :faint }
+  if spread <= 7 + absolute_contrast / 32 { :paper } else { :print }
 }
 
 // Paper is lighter than its surroundings, so it's brighter than the rims only on a positive.

@@ -1,6 +1,6 @@
 // Decides what the next stretch of film is: blank, a page or doubtful.
 import ./boundaries { Lookahead, Piece }
-import ./breaks { certain, find_breaks, may_be_two_pages }
+import ./breaks { certain_gap_width, find_breaks, may_be_two_pages }
 import ./columns { Column, blank_length, has_picture_at, leading_polarity }
 import ./haze
 import ./rig { PageWidth, Polarity, overlap_stride, sensor_lead }
@@ -47,7 +47,9 @@ pub fn Planner.next(edit self, ahead: [Column]) -> Verdict {
     polarity = leading_polarity(picture)
     breaks = find_breaks(picture, polarity)
     last = breaks.size - 1
-    is_open = ahead.size == sensor_lead and breaks[last].start + certain > picture.size
+
+    // The picture has ended only if the film has, or there's a certain gap after it.
+    is_open = ahead.size == sensor_lead and breaks[last].start + certain_gap_width > picture.size
     starts_midway = @behind is :unfinished_doubt
     lookahead = Lookahead { breaks, is_open, widths: @widths, starts_midway }
     match doubt_a_hidden_seam(lookahead.first_piece(), lookahead, picture) {
