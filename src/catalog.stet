@@ -72,22 +72,21 @@ pub fn Catalog.pass_over(edit self, length: Size) {
 // Where to stop to capture the next `width` steps.
 pub fn Catalog.next_position(self, width: Size) -> Int { @done + width / 2 }
 
-// Whether a slice of one step has to come before a frame of this kind.
-pub fn Catalog.needs_edge_before(self, kind: Kind) -> Bool {
-  needs_edge_after(@frames, @done, kind)
-}
-
-// The same, for a frame that starts at `start` and follows these.
-pub fn needs_edge_after(frames: [Frame], start: Int, kind: Kind) -> Bool {
+// Whether a slice of one step has to come between these frames and one of this kind that starts at
+// `start`. It does where doubt touches a page, unless the last frame is that slice.
+pub fn needs_edge_slice(frames: [Frame], start: Int, kind: Kind) -> Bool {
   last = frames.last() else return false
   last.end == start
     and (last.kind is :doubtful) != (kind is :doubtful)
     and (last.kind is not :doubtful or last.end - last.start > 1)
 }
 
+// The same, for the catalog's next frame.
+pub fn Catalog.needs_edge_slice(self, kind: Kind) -> Bool { needs_edge_slice(@frames, @done, kind) }
+
 pub fn Catalog.add(edit self, kind: Kind, width: Size, polarity: Polarity, lamp: Lamp) {
   proved require fits(kind, width)
-  proved require not @needs_edge_before(kind) or (kind is :doubtful and width == 1)
+  proved require not @needs_edge_slice(kind) or (kind is :doubtful and width == 1)
 
   // The frame takes up where the film was left, so none is skipped.
   claim @done == old @done + width

@@ -3,7 +3,7 @@
 // A verdict depends on the film before it, and a fault may have come in the middle of one. So a
 // resumed scan judges the film from the reel's start again, as it winds past, and just leaves out
 // the pictures that earlier runs took.
-import ./catalog { Catalog, Frame, Kind, needs_edge_after }
+import ./catalog { Catalog, Frame, Kind, needs_edge_slice }
 import ./columns { polarity_between }
 import ./coverage { misses_nothing }
 import ./drive { Drive, Fault, follows_encoder, follows_targets, open_glass }
@@ -193,7 +193,7 @@ fn Run.capture_all(edit self) {
         proof coverage.after_passing_over(@catalog.frames, @track.seen, done, ahead, length)
         @catalog.pass_over(length)
       }
-      :page(_, _) if @needs_edge_before(:page) => @cover(1)  // The rest is judged again.
+      :page(_, _) if @needs_edge_slice(:page) => @cover(1)  // The rest is judged again.
       :page(width, _) if done < @progress.from < done + width => @cover(width)
       :page(width, polarity) => @capture_page(width, polarity)
       :doubt(length) => @cover(length)
@@ -201,9 +201,9 @@ fn Run.capture_all(edit self) {
   }
 }
 
-// A retake may have changed the list's last row, so it needn't be the catalog's.
-fn Run.needs_edge_before(self, kind: Kind) -> Bool {
-  @catalog.needs_edge_before(kind) or needs_edge_after(@progress.list.rows, @catalog.done, kind)
+// Asks the list as well as the catalog, since a retake may have changed the list's last row.
+fn Run.needs_edge_slice(self, kind: Kind) -> Bool {
+  @catalog.needs_edge_slice(kind) or needs_edge_slice(@progress.list.rows, @catalog.done, kind)
 }
 
 fn Run.read_sensors(edit self) {
@@ -217,7 +217,7 @@ fn Run.read_sensors(edit self) {
 
 fn Run.capture_page(edit self, width: rig.PageWidth, polarity: Polarity) {
   proved require @is_in_order() and @catalog.done + width <= @track.seen.size
-  proved require not @catalog.needs_edge_before(:page)
+  proved require not @catalog.needs_edge_slice(:page)
   proved require not (@catalog.done < @progress.from < @catalog.done + width)
   claim @follows_machine(old self) and misses_nothing(@catalog.frames, @track.seen, @catalog.done)
   claim if succeeds { @is_in_order() }
@@ -243,7 +243,7 @@ fn Run.cover(edit self, length: planner.Length) {
     invariant @is_in_order() and @follows_machine(old self)
     invariant left >= 0 and @catalog.done + left == old @catalog.done + length <= @track.seen.size
 
-    var width = if @needs_edge_before(:doubtful) { 1 } else { left / left.ceil_div(overlap_stride) }
+    var width = if @needs_edge_slice(:doubtful) { 1 } else { left / left.ceil_div(overlap_stride) }
 
     // The new frames take up just where the earlier runs left off.
     if @catalog.done < @progress.from { width = min(width, @progress.from - @catalog.done) }
@@ -264,7 +264,7 @@ fn Run.capture(edit self, kind: Kind, width: Size, polarity: Polarity, lamp: rig
   proved require catalog.fits(kind, width) and @catalog.done + width <= @track.seen.size
   proved require is_cut_at(@catalog.frames, @progress.from)
   proved require not (@catalog.done < @progress.from < @catalog.done + width)
-  proved require not @catalog.needs_edge_before(kind) or (kind is :doubtful and width == 1)
+  proved require not @catalog.needs_edge_slice(kind) or (kind is :doubtful and width == 1)
   proved require if @progress.needs_picture_at(@catalog.done + width / 2) {
     @drive.position == @catalog.done + width / 2
   }
