@@ -19,7 +19,7 @@ pub data Frame {
 
 pub fn Frame.steps(self) -> Span { Span { start: @start, end: @end } }
 
-// `first` and `last` are the numbers of the frames that cover it.
+// What one `# doubtful` line names. The frames numbered from `first` to `last` cover it.
 pub data Stretch { start: Int, end: Int, first: Int, last: Int }
 
 // All the film before `done` has been captured or passed over.
@@ -121,7 +121,9 @@ pub fn Catalog.doubtful_stretches(self) -> List<Stretch> {
   stretches_in(@frames)
 }
 
-// Joins the doubtful frames that follow one another with no film between them.
+// Joins the doubtful frames that touch and have consecutive numbers, since a line names a range of
+// numbers. So doubtful film whose scan was resumed after a retake gives two stretches here, though
+// `vetting` goes by the film alone, and takes it as one.
 pub fn stretches_in(frames: [Frame]) -> List<Stretch> {
   claim if is_numbered(frames) {
     every frame in frames {

@@ -47,7 +47,10 @@ fn Model.accepts(self, fixes: [Fix]) -> Bool {
     [top, ..] = own else return false
     if forgets_a_page(own, fix) { return false }
     for row in @rows.filter(row => not own.has(row)) {
-      if own.any(mine => are_one_stretch(row, mine) or are_one_stretch(mine, row)) { return false }
+      if own.any(mine => are_touching_slices(row, mine) or are_touching_slices(mine, row)) {
+        return false
+      }
+
       for page in fix.pages {
         if row.position == page.position() { return false }
         if (row.position < page.position()) != (row.position < top.position) { return false }
@@ -76,7 +79,7 @@ fn Model.undoes_a_group(self, fixes: [Fix]) -> Bool {
   }))
 }
 
-fn are_one_stretch(above: Frame, below: Frame) -> Bool {
+fn are_touching_slices(above: Frame, below: Frame) -> Bool {
   above.kind is :doubtful and below.kind is :doubtful and above.end == below.start
 }
 
@@ -137,8 +140,10 @@ fn draw_fix(rows: [Frame], reel_length: Int, edit rng: random.Rng) -> Fix {
   var top = rng.below(rows.size)
   var bottom = min(top + rng.below(2), rows.size - 1)
   if rng.chance(0.9) {
-    while top > 0 and are_one_stretch(rows[top - 1], rows[top]) { top -= 1 }
-    while bottom + 1 < rows.size and are_one_stretch(rows[bottom], rows[bottom + 1]) { bottom += 1 }
+    while top > 0 and are_touching_slices(rows[top - 1], rows[top]) { top -= 1 }
+    while bottom + 1 < rows.size and are_touching_slices(rows[bottom], rows[bottom + 1]) {
+      bottom += 1
+    }
   }
 
   var fix = Fix { first: rows[top].number, last: rows[bottom].number, pages: [], blanks: [] }
@@ -270,7 +275,7 @@ const troubled_pages: Str = """
 fn with_stretches_divided(list: Listing, edit rng: random.Rng) -> Listing {
   var rows = List<Frame>(), highest = list.highest
   for row in list.rows {
-    if rows.last() is some(above) and are_one_stretch(above, row) and rng.chance(0.2) {
+    if rows.last() is some(above) and are_touching_slices(above, row) and rng.chance(0.2) {
       position = above.position + 1
       highest += 1
       rows.push(Frame {

@@ -139,14 +139,16 @@ fn refuse_part_of_a_stretch(group: Group, own: Span, rows: [Frame]) {
   }
 }
 
-// Whether the row at this index and the one above it are slices of one doubtful stretch.
+// Whether the row at this index and the one above it are slices of one stretch of film.
 fn is_inside_a_stretch(rows: [Frame], index: Int) -> Bool {
   above = rows.get(index - 1) else return false
   below = rows.get(index) else return false
-  are_one_stretch(above, below)
+  are_touching_slices(above, below)
 }
 
-fn are_one_stretch(above: Frame, below: Frame) -> Bool {
+// A page may lie across any two such slices, so a group has to have both. Their numbers needn't be
+// consecutive, as they must be for `catalog.stretches_in` to put them on one `# doubtful` line.
+fn are_touching_slices(above: Frame, below: Frame) -> Bool {
   above.kind is :doubtful and below.kind is :doubtful and above.end == below.start
 }
 
@@ -186,7 +188,7 @@ fn refuse_joining_a_stretch(pending: [Pending], rows: [Frame]) {
   kept = gaps(dropped, Span { start: 0, end: rows.size })
   for at in 1..kept.size {
     (above, below) = (kept[at - 1], kept[at])
-    if not are_one_stretch(rows[above.end - 1], rows[below.start]) { continue }
+    if not are_touching_slices(rows[above.end - 1], rows[below.start]) { continue }
     beside = pending.first_where(
       each => each.rows.end == above.end or each.rows.start == below.start
     ) else continue
