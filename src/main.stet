@@ -7,6 +7,7 @@ import ./invent
 import ./progress { Progress }
 import ./readback
 import ./reel
+import ./refusal { Refusal }
 import ./report
 import ./resume
 import ./retake
@@ -46,9 +47,7 @@ fn run_scan(path: Path?) -> u8 {
     return io.report(2, "framefinder: {e}")
   }
 
-  film = reel.parse(description) catch bad {
-    return io.report(2, "framefinder: line {bad.number}: {bad.problem.message}")
-  }
+  film = reel.parse(description) catch bad { return io.report(2, "framefinder: {bad}") }
 
   outcome = with Machine = Simulator.new(film) { scan.scan_reel() }
   io.with_stdout(add => report.write_scan(outcome, add)) catch e { return report_lost_output(e) }
@@ -107,8 +106,8 @@ fn run_invent(invention: Invention) -> u8 {
   0
 }
 
-fn report_bad_reel(file: cli.File, bad: reel.BadLine) -> u8 {
-  io.report(2, "framefinder: {file}: line {bad.number}: {bad.problem.message}")
+fn report_bad_reel(file: cli.File, bad: Refusal) -> u8 {
+  io.report(2, "framefinder: {file}: {bad}")
 }
 
 fn report_lost_output(error: io.Error) -> u8 {

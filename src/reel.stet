@@ -1,5 +1,6 @@
 // Reads the description of a simulated reel. Only the simulator looks at it: the finder has to work
 // out where the pages are from the sensors.
+import ./refusal { Refusal }
 import ./rig { Polarity }
 
 // A kind of film: how bright its clearest and densest parts are, and how far a reading may stray.
@@ -23,7 +24,7 @@ pub fn Feature.middle(self) -> Int { (@start + @end) / 2 }
 // The features are in order of their starts.
 pub type Reel { pub readonly features: List<Feature>, pub readonly length: Int }
 
-pub table Problem   | message: LogLine {
+table Problem       | message: LogLine {
   not_utf8          | "the line isn't UTF-8"
   unknown_word      | "expected page, gap, overlap, splice, fog, gutter, positive, negative, jam or stuck-glass"
   bad_number        | "expected a whole number from 0 to 4,294,967,295"
@@ -34,8 +35,6 @@ pub table Problem   | message: LogLine {
   bad_overlap       | "an overlap has to follow a page that's wider than it"
 }
 
-pub data BadLine { number: Int, problem: Problem }
-
 // `cursor` is where the next page or gap goes, and `page_behind` is the width of the page that ends
 // there, if there is one.
 type Layout { features: List<Feature> = [], cursor: Int = 0, length: Int = 0, page_behind: Int = 0 }
@@ -44,7 +43,7 @@ pub fn parse(description: [u8]) -> Reel {
   var layout = Layout {}, number = 0
   for line in description.split('\n') {
     number += 1
-    layout.read_line(line) catch problem { fail BadLine { number, problem } }
+    layout.read_line(line) catch problem { fail Refusal { line: number, reason: problem.message } }
   }
 
   layout.features.sort_by_int(feature => feature.start)

@@ -25,6 +25,11 @@ test "a page that lies wholly on another doesn't shorten the reel" {
   expect parse("page 100\noverlap 90\npage 10").length == 100
 }
 
+fn refusal_of(description: [u8]) -> Text {
+  _ = parse(description) catch e { return "{e}" }
+  "accepted"
+}
+
 test "a wrong line is refused, with its number" {
   (line, problem) = each(
     ("leaf 3", Problem.unknown_word),
@@ -42,11 +47,11 @@ test "a wrong line is refused, with its number" {
     ("overlap 100", Problem.bad_overlap),
   )
 
-  expect parse("page 100\n{line}") fails BadLine(bad) and bad == BadLine { number: 2, problem }
+  expect refusal_of("page 100\n{line}") == "line 2: {problem.message}"
 }
 
-expect parse("page 9\ngap 9\noverlap 1") fails BadLine { number: 3, problem: :bad_overlap }
-expect parse([0xff]) fails BadLine { number: 1, problem: :not_utf8 }
+expect refusal_of("page 9\ngap 9\noverlap 1") == "line 3: {Problem.bad_overlap.message}"
+expect refusal_of([0xff]) == "line 1: {Problem.not_utf8.message}"
 
 test "damaged input is read or refused" (position: u8, byte: u8) {
   var input = copy "negative 200 30 2\nsplice 9 4\npage 99\noverlap 9\ngap 12\njam\n".bytes

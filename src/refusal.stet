@@ -1,4 +1,4 @@
-// Why a retake or a resume refuses one of its files. `line` is none if no one line is at fault.
+// Why a reel, a list or some corrections are refused. `line` is none if no one line is at fault.
 pub data Refusal { line: Int?, reason: LogLine }
 
 pub Refusal is Shown {
