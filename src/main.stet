@@ -3,6 +3,7 @@
 import cli
 import io
 import ./corrections
+import ./drive { Fault }
 import ./invent
 import ./progress { Progress }
 import ./readback
@@ -32,84 +33,77 @@ data Invention {
 Command is cli.Cli
 Invention is cli.Cli
 
+// A command can fail with these, with a bare Refusal, or with an io.Error as it reads its files.
+data RefusedFile { file: cli.File, refusal: Refusal }
+data Unfinished { fault: Fault, consequence: LogLine }
+data LostOutput { error: io.Error }
+
 fn main() -> u8 {
   command = cli.read<Command>("framefinder") catch e { return cli.report(e) }
-  match command {
-    :scan(file) => run_scan(file?.path())
-    :resume(reel_file, list_file) => run_resume(reel_file, list_file)
-    :retake(reel_file, list_file, fixes_file) => run_retake(reel_file, list_file, fixes_file)
-    :invent(invention) => run_invent(invention)
-  }
-}
-
-fn run_scan(path: Path?) -> u8 {
-  description = io.reader_or_stdin(path).read_all() catch e {
-    return io.report(2, "framefinder: {e}")
-  }
-
-  film = reel.parse(description) catch bad { return io.report(2, "framefinder: {bad}") }
-
-  outcome = with Machine = Simulator.new(film) { scan.scan_reel() }
-  io.with_stdout(add => report.write_scan(outcome, add)) catch e { return report_lost_output(e) }
-  fault = outcome.fault else return 0
-  io.report(1, "framefinder: {fault.message}, so the list is incomplete")
-}
-
-fn run_resume(reel_file: cli.File, list_file: cli.File) -> u8 {
-  (description, listed) = {
-    (io.read(reel_file.path()), io.read(list_file.path()))
-  } catch e {
-    return io.report(2, "framefinder: {e}")
-  }
-
-  film = reel.parse(description) catch bad { return report_bad_reel(reel_file, bad) }
-  progress = Progress(readback.parse(listed), film.length) catch e {
-    return io.report(2, "framefinder: {list_file}: {e}")
-  }
-
-  outcome = with Machine = Simulator.new(film) { resume.resume_scan(progress) }
-  io.with_stdout(add => report.write_listing(outcome.list, outcome.steps_reversed, add)) catch e {
-    return report_lost_output(e)
-  }
-
-  incomplete = outcome.list.incomplete else return 0
-  io.report(1, "framefinder: {incomplete.fault.message}, so the list is incomplete")
-}
-
-fn run_retake(reel_file: cli.File, list_file: cli.File, fixes_file: cli.File) -> u8 {
-  (description, listed, fixes) = {
-    (io.read(reel_file.path()), io.read(list_file.path()), io.read(fixes_file.path()))
-  } catch e {
-    return io.report(2, "framefinder: {e}")
-  }
-
-  film = reel.parse(description) catch bad { return report_bad_reel(reel_file, bad) }
-  list = readback.parse(listed) catch e { return io.report(2, "framefinder: {list_file}: {e}") }
-  revision = Revision(list, corrections.parse(fixes, film.length)) catch e {
-    return io.report(2, "framefinder: {fixes_file}: {e}")
-  }
-
-  outcome = with Machine = Simulator.new(film) { retake.retake_pages(revision) }
-  io.with_stdout(add => report.write_listing(outcome.list, outcome.steps_reversed, add)) catch e {
-    return report_lost_output(e)
-  }
-
-  fault = outcome.fault else return 0
-  io.report(1, "framefinder: {fault.message}, so any unfinished groups keep their rows")
-}
-
-fn run_invent(invention: Invention) -> u8 {
-  io.with_stdout(add => invent.describe_reel(invention.pages, invention.seed, add)) catch e {
-    return report_lost_output(e)
+  run(command) catch e {
+    return match e {
+      Unfinished(stop) => io.report(1, "framefinder: {stop.fault.message}, so {stop.consequence}")
+      io.Error(error) => io.report(2, "framefinder: {error}")
+      Refusal(refusal) => io.report(2, "framefinder: {refusal}")
+      RefusedFile(refused) => io.report(2, "framefinder: {refused.file}: {refused.refusal}")
+      LostOutput(lost) => io.report(3, "framefinder: output was lost: {lost.error}")
+    }
   }
 
   0
 }
 
-fn report_bad_reel(file: cli.File, bad: Refusal) -> u8 {
-  io.report(2, "framefinder: {file}: {bad}")
+fn run(command: Command) {
+  match command {
+    :scan(file) => run_scan(file?.path())
+    :resume(reel_file, list_file) => run_resume(reel_file, list_file)
+    :retake(reel_file, list_file, fixes_file) => run_retake(reel_file, list_file, fixes_file)
+    :invent(invention) => print(add => invent.describe_reel(invention.pages, invention.seed, add))
+  }
 }
 
-fn report_lost_output(error: io.Error) -> u8 {
-  io.report(3, "framefinder: output was lost: {error}")
+fn run_scan(path: Path?) {
+  film = reel.parse(io.reader_or_stdin(path).read_all())
+  outcome = with Machine = Simulator.new(film) { scan.scan_reel() }
+  print(add => report.write_scan(outcome, add))
+  fail_after(outcome.fault, "the list is incomplete")
+}
+
+fn run_resume(reel_file: cli.File, list_file: cli.File) {
+  (description, listed) = (io.read(reel_file.path()), io.read(list_file.path()))
+  film = naming(reel_file, () => reel.parse(description))
+  progress = naming(list_file, () => Progress(readback.parse(listed), film.length))
+
+  outcome = with Machine = Simulator.new(film) { resume.resume_scan(progress) }
+  print(add => report.write_listing(outcome.list, outcome.steps_reversed, add))
+  fail_after(outcome.list.incomplete?.fault, "the list is incomplete")
+}
+
+fn run_retake(reel_file: cli.File, list_file: cli.File, fixes_file: cli.File) {
+  (description, listed, fixes) =
+    (io.read(reel_file.path()), io.read(list_file.path()), io.read(fixes_file.path()))
+  film = naming(reel_file, () => reel.parse(description))
+  list = naming(list_file, () => readback.parse(listed))
+
+  // In a closure for `naming`, the list would have to be copied.
+  revision = Revision(list, corrections.parse(fixes, film.length)) catch refusal {
+    fail RefusedFile { file: fixes_file, refusal }
+  }
+
+  outcome = with Machine = Simulator.new(film) { retake.retake_pages(revision) }
+  print(add => report.write_listing(outcome.list, outcome.steps_reversed, add))
+  fail_after(outcome.fault, "any unfinished groups keep their rows")
+}
+
+// Puts the file's name on any refusal.
+fn naming<T>(file: cli.File, check: fn() -> T fails Refusal) -> T {
+  check() catch refusal { fail RefusedFile { file, refusal } }
+}
+
+fn print(write: fn(fn([u8]) fails io.Error) fails io.Error) {
+  io.with_stdout(write) catch error { fail LostOutput { error } }
+}
+
+fn fail_after(machine_fault: Fault?, consequence: LogLine) {
+  if machine_fault is some(fault) { fail Unfinished { fault, consequence } }
 }
