@@ -86,8 +86,25 @@ pub fn Revision.new(take list: Listing, groups: [Group]) -> Revision {
     }
   }
 
+  pending = vet(list, groups)
   var pages = List<Page>(), replacements = List<Replacement>()
-  for each in vet(list, groups) {
+  for done, each in pending {
+    invariant every j in 0..pages.size {
+      every i in 0..j { pages[i].position() < pages[j].position() }
+    }
+
+    invariant every page in pages {
+      every later in pending[done..] {
+        every other in later.pages { page.position() < other.position() }
+      }
+    }
+
+    invariant replacements.size == done and every at, replacement in replacements {
+      replacement.rows == pending[at].rows
+        and 0 <= replacement.first_page <= replacement.end_page <= pages.size
+        and pages[replacement.first_page..replacement.end_page] == pending[at].pages
+    }
+
     first_page = pages.size
     pages.extend(each.pages)
     replacements.push(Replacement { rows: each.rows, first_page, end_page: pages.size })

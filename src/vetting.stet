@@ -66,13 +66,17 @@ pub spec fn are_apart(pending: [Pending]) -> Bool {
 // Whether each page has a place in the list, and is beyond all the pages before it.
 pub spec fn are_in_place(pending: [Pending], list: Listing) -> Bool {
   every j, each in pending {
-    every at, page in each.pages {
-      has_place(page, list, each.rows) and is_beyond(page, pending[..j], each.pages[..at])
-    }
+    are_in_place_after(pending[..j], each.pages, each.rows, list)
   }
 }
 
-pub spec fn has_place(page: Page, list: Listing, own: Span) -> Bool {
+spec fn are_in_place_after(earlier: [Pending], pages: [Page], own: Span, list: Listing) -> Bool {
+  every at, page in pages {
+    has_place(page, list, own) and are_before(page.position(), earlier, pages[..at])
+  }
+}
+
+spec fn has_place(page: Page, list: Listing, own: Span) -> Bool {
   is_between(page, list.rows, own)
     and if list.incomplete is some(incomplete) { page.position() < incomplete.from }
 }
@@ -82,9 +86,10 @@ pub spec fn is_between(page: Page, rows: [Frame], own: Span) -> Bool {
     and if 0 <= own.end < rows.size { page.position() < rows[own.end].position }
 }
 
-spec fn is_beyond(page: Page, groups: [Pending], pages: [Page]) -> Bool {
-  (every earlier in pages { earlier.position() < page.position() }) and every each in groups {
-    every earlier in each.pages { earlier.position() < page.position() }
+// Whether these groups' pages, and the other pages, are all before the position.
+spec fn are_before(position: Int, groups: [Pending], others: [Page]) -> Bool {
+  (every page in others { page.position() < position }) and every each in groups {
+    every page in each.pages { page.position() < position }
   }
 }
 
@@ -204,8 +209,14 @@ fn refuse_misplaced_pages(pending: [Pending], list: Listing) {
   claim if succeeds { are_in_place(pending, list) }
 
   var previous: Page? = none, highest = list.highest
-  for each in pending {
-    for page in each.pages {
+  for j, each in pending {
+    invariant are_in_place(pending[..j], list)
+    invariant are_before((previous?.position() else -1) + 1, pending[..j], [])
+
+    for at, page in each.pages {
+      invariant are_in_place_after(pending[..j], each.pages[..at], each.rows, list)
+      invariant are_before((previous?.position() else -1) + 1, pending[..j], each.pages[..at])
+
       if list.incomplete is some(incomplete) { refuse_a_page_from_the_step_on(page, incomplete) }
       refuse_a_page_past_its_neighbors(page, each.rows, list.rows)
       if previous is some(earlier) { refuse_a_page_out_of_order(page, earlier) }
