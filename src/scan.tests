@@ -17,7 +17,8 @@ fn expect_only_overruns_reversed(moves: [Move]) {
   }
 }
 
-// Scans a reel, and checks that the catalog agrees with what the machine did.
+// Scans a reel. It also checks that the catalog agrees with what the machine did, and that only
+// splices made the film reverse.
 fn scan(description: Str) -> Outcome {
   var machine = Simulator.new(reel_of(description))
   outcome = with Machine = edit machine {
@@ -31,6 +32,7 @@ fn scan(description: Str) -> Outcome {
   }
 
   expect outcome.steps_reversed == machine.steps_reversed
+  expect outcome.steps_reversed <= 6 * description.count("splice")
   expect machine.pictures == pictures_of(outcome.catalog.frames)
   outcome
 }
@@ -193,6 +195,15 @@ fn Page.is_flagged_in(self, frames: [Frame]) -> Bool {
   frames.any(frame => frame.kind is :doubtful and frame.start <= (@start + @end) / 2 < frame.end)
 }
 
+// Each page is whole in a picture, and is flagged unless its edges are right to within `error`.
+fn expect_no_page_cut(description: Str, error: Int) {
+  frames = scan(description).catalog.frames
+  for page in pages_in(description) {
+    expect page.is_whole_in(frames)
+    expect page.is_found_in(frames, error) or page.is_flagged_in(frames)
+  }
+}
+
 type PageWidth = Int where 80 <= it <= 192
 
 test "undamaged pages with gaps between them are all found" (
@@ -211,21 +222,13 @@ fn spaced(width: Int, gap: Int) -> Text {
 }
 
 // A seam is cut in its middle, and may be 20 steps wide, so an edge there may be 8 steps out.
-fn expect_undamaged_pages_kept(description: Str) {
-  outcome = scan(description)
-  frames = outcome.catalog.frames
-  for page in pages_in(description) {
-    expect page.is_whole_in(frames)
-    expect page.is_found_in(frames, 8) or page.is_flagged_in(frames)
-  }
-
-  expect outcome.steps_reversed == 0
-}
+const seam_error = 8
 
 test "undamaged pages are found or flagged, and whole in a picture, even if they touch" (
   layout: List<(PageWidth, u8?)>,
 ) {
-  expect_undamaged_pages_kept(layout.map(((width, gap)) => spaced(width, gap else 0)).join(""))
+  description = layout.map(((width, gap)) => spaced(width, gap else 0)).join("")
+  expect_no_page_cut(description, seam_error)
 }
 
 // Two of these can be taken for one page.
@@ -236,13 +239,12 @@ test "narrow pages that nearly touch are found or flagged, whatever came before 
   usual: PageWidth,
   pairs: List<(NarrowWidth, Hairline, NarrowWidth, u8)>,
 ) {
-  expect_undamaged_pages_kept(
-    pairs
-      .map(((left, hairline, right, gap)) => {
-        spaced(usual, 10).repeat(3) + spaced(left, hairline) + spaced(right, gap)
-      })
-      .join("")
-  )
+  var description = ""
+  for (left, hairline, right, gap) in pairs {
+    description.add(spaced(usual, 10).repeat(3) + spaced(left, hairline) + spaced(right, gap))
+  }
+
+  expect_no_page_cut(description, seam_error)
 }
 
 // Each reel has 500 pages. Those that are flagged are narrow and close, and could be one wide page.
@@ -263,9 +265,7 @@ test "undamaged reels of ordinary film get no more flags than they need" {
 
 test "two narrow pages with a hairline gap between them aren't listed as one" {
   description = "gap {each(30..60)}; page 88; gap 1; page 84; gap 50"
-  frames = scan(description).catalog.frames
-  expect pages_in(description)
-    .all(page => page.is_found_in(frames, 3) or page.is_flagged_in(frames))
+  expect_no_page_cut(description, 3)
 }
 
 test "two pages aren't listed as one when a splice or noise hides their seam" {
@@ -275,9 +275,7 @@ test "two pages aren't listed as one when a splice or noise hides their seam" {
     "negative 220 40 5; {"page 88; gap 2; page 80; gap 30;".repeat(10)}",
   )
 
-  frames = scan(description).catalog.frames
-  expect pages_in(description)
-    .all(page => page.is_found_in(frames, 8) or page.is_flagged_in(frames))
+  expect_no_page_cut(description, seam_error)
 }
 
 table Overlay | word: Str {
@@ -339,20 +337,7 @@ test "a page between gaps is whole, and found or flagged, wherever its gutter is
     description.add("gutter {gutter} {Int(offset) % width}; {spaced(width, 30)}")
   }
 
-  frames = scan(description).catalog.frames
-  for page in pages_in(description) {
-    expect page.is_whole_in(frames)
-    expect page.is_found_in(frames, 1) or page.is_flagged_in(frames)
-  }
-}
-
-// Each page is whole in a picture, and is flagged unless its edges are right to within `error`.
-fn expect_no_page_cut(description: Str, error: Int) {
-  frames = scan(description).catalog.frames
-  for page in pages_in(description) {
-    expect page.is_whole_in(frames)
-    expect page.is_found_in(frames, error) or page.is_flagged_in(frames)
-  }
+  expect_no_page_cut(description, 1)
 }
 
 test "a splice doesn't cut a page" {
@@ -386,7 +371,7 @@ test "however close the pages are, one with a gutter is whole, and found or flag
     description.add(spaced(width, rng.between(0, 5)))
   }
 
-  expect_no_page_cut(description, 8)
+  expect_no_page_cut(description, seam_error)
 }
 
 test "with gaps of 7 steps, a page with any gutter gets its true edges or a flag" (seed: u32) {
@@ -399,12 +384,11 @@ test "with gaps of 7 steps, a page with any gutter gets its true edges or a flag
   expect_no_page_cut(description, 1)
 }
 
-test "on a damaged reel, no page is passed over, and only splices cause reversing" (seed: u32) {
+test "on a damaged reel, no page is passed over, and none that's flagged is cut" (seed: u32) {
   description = invented(40, seed)
   outcome = scan(description)
   frames = outcome.catalog.frames
   expect outcome.fault is none
-  expect outcome.steps_reversed <= 6 * description.count("splice")
   joints =
     reel_of(description).features.filter(each => each.mark is :splice).map(each => each.middle())
   for page in pages_in(description) {
@@ -438,7 +422,7 @@ test "on ten damaged reels, nearly every page is found or flagged, and none is c
     frames = outcome.catalog.frames
     reversed += outcome.steps_reversed
     for page in pages_in(description) {
-      found += Int(page.is_found_in(frames, 8))
+      found += Int(page.is_found_in(frames, seam_error))
       flagged += Int(page.is_flagged_in(frames))
       expect page.end - page.start > 192 or page.is_whole_in(frames)
     }
@@ -479,11 +463,7 @@ test "on thin film, neither evenly inked print nor a narrow band of fog cuts a p
     "negative 90 40 2; gap {each(10..30)}; fog 11 88; page 182; gap 26",
   )
 
-  frames = scan(description).catalog.frames
-  for page in pages_in(description) {
-    expect page.is_whole_in(frames)
-    expect page.is_found_in(frames, 3) or page.is_flagged_in(frames)
-  }
+  expect_no_page_cut(description, 3)
 }
 
 test "thin film doesn't cut an undamaged page" {
