@@ -1,0 +1,38 @@
+// Helpers for tests that run a reel through the machine. They check what holds of every run.
+import ./films { reel_of }
+import ./lists { pictures_of }
+import ./rig { Machine }
+import ./scan
+import ./simulator { Simulator }
+
+data Move { steps: Int, reached: Int }
+
+// Each backward move takes back no more than the move before it overran.
+fn expect_only_overruns_reversed(moves: [Move]) {
+  var position = -640, overrun = 0
+  for move in moves {
+    expect -move.steps <= max(overrun, 0)
+    overrun = move.reached - (position + move.steps)
+    position = move.reached
+  }
+}
+
+// Scans a reel. It also checks that the catalog agrees with what the machine did, and that only
+// splices made the film reverse.
+pub fn checked_scan(description: Str) -> scan.Outcome {
+  var machine = Simulator.new(reel_of(description))
+  outcome = with Machine = edit machine {
+    scanned = scan.scan_reel()
+    expect_only_overruns_reversed(Machine.wind.calls.map(call => Move {
+      steps: call.args.steps,
+      reached: call.result else panic("the simulator always answers"),
+    }))
+
+    scanned
+  }
+
+  expect outcome.steps_reversed == machine.steps_reversed
+  expect outcome.steps_reversed <= 6 * description.count("splice")
+  expect machine.pictures == pictures_of(outcome.catalog.frames)
+  outcome
+}
