@@ -5,14 +5,12 @@ import ./catalog { Frame }
 import ./corrections
 import ./films { invented, readings_of, reel_of }
 import ./listing { Listing }
-import ./lists { pictures_of, printed, printed_scan }
-import ./progress { Progress }
+import ./lists { pictures_of, printed }
 import ./readback
-import ./resume
 import ./retake
 import ./revision { Revision }
 import ./rig { Machine, Reading }
-import ./scan
+import ./runs { resumed, scanned }
 import ./simulator { Picture, Simulator }
 
 data Steps { start: Int, end: Int }
@@ -235,26 +233,6 @@ test "retakes agree with the model, and can always be run again" (seed: u32) {
     list = revised
     is_rerun = rng.chance(0.6)
   }
-}
-
-fn scanned(description: Str) -> Listing {
-  outcome = with Machine = Simulator.new(reel_of(description)) { scan.scan_reel() }
-  readback.parse(printed_scan(outcome))
-}
-
-// Checks what holds of every resume. The new list comes back by way of its printed form.
-fn resumed(description: Str, list: Listing) -> Listing {
-  film = reel_of(description)
-  progress = Progress(list, film.length)
-  var machine = Simulator.new(film)
-  outcome = with Machine = edit machine { resume.resume_scan(progress) }
-  continued = readback.parse(printed(outcome.list, outcome.steps_reversed))
-  expect continued.rows.filter(row => row.number <= list.highest) == list.rows
-  expect continued.retired() == list.retired()
-  added = continued.rows.filter(row => row.number > list.highest)
-  expect added.all(row => row.start >= progress.from)
-  expect machine.pictures == pictures_of(added)
-  continued
 }
 
 // A fault may come in the middle of any of these: overlaps, a foldout, fog and pages that touch.

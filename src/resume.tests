@@ -1,6 +1,7 @@
 import ./films { reel_of }
-import ./lists { pictures_of, row }
+import ./lists { row }
 import ./rig { Machine }
+import ./runs { resumed }
 import ./simulator { Simulator }
 
 // A scan finds these at 299 to 441, 464 to 616 and 639 to 771.
@@ -15,23 +16,12 @@ fn stuck_from(from: Int, rows: [Frame]) -> Listing {
   Listing(rows, highest, Incomplete { from, fault: :glass_not_open })
 }
 
-// Also checks that the new rows are just the pictures that the machine took.
-fn resume(description: Str, list: Listing) -> Listing {
-  film = reel_of(description)
-  var machine = Simulator.new(film)
-  outcome = with Machine = edit machine { resume_scan(Progress(list, film.length)) }
-  added = outcome.list.rows.filter(row => not list.rows.has(row))
-  expect outcome.steps_reversed == machine.steps_reversed
-  expect machine.pictures == pictures_of(added)
-  outcome.list
-}
-
 test "a jam on the way leaves the step as it was, and a later one moves it on" {
   (gap, from) = each((0, 450), (9, 450), (10, 464), (25, 464))
   description =
     "gap 300; page 140; {"gap 1;".repeat(gap)} jam; {"gap 1;".repeat(25 - gap)} page 150"
   rows = [row(1, 299, 441, :page)]
-  expect resume(description, stuck_from(450, rows))
+  expect resumed(description, stuck_from(450, rows))
     == Listing(rows, 1, Incomplete { from, fault: :jammed })
 }
 
@@ -45,24 +35,24 @@ test "nothing moves if the glass still won't open"
 
 test "a retaken page that only ends beyond the step changes nothing" {
   retaken = row(2, 300, 500, :retaken)
-  expect resume(three_pages, stuck_from(441, [retaken])).rows
+  expect resumed(three_pages, stuck_from(441, [retaken])).rows
     == [retaken, row(3, 464, 616, :page), row(4, 639, 771, :page)]
 }
 
 test "a row beyond the step keeps its place, and the page before it isn't passed over" {
   retaken = row(2, 642, 772, :retaken)
-  expect resume(three_pages, stuck_from(441, [retaken])).rows
+  expect resumed(three_pages, stuck_from(441, [retaken])).rows
     == [row(3, 464, 616, :page), row(4, 639, 771, :page), retaken]
 }
 
 test "no picture is taken at a position that a row already has" {
   retaken = row(2, 465, 615, :retaken)
-  expect resume(three_pages, stuck_from(441, [retaken])).rows == [retaken, row(3, 639, 771, :page)]
+  expect resumed(three_pages, stuck_from(441, [retaken])).rows == [retaken, row(3, 639, 771, :page)]
 }
 
 test "the rest of a stretch is doubtful after a retake, with a slice of one step where they touch" {
   retaken = row(3, 300, 420, :retaken)
-  expect resume(overlapping, stuck_from(420, [retaken])).rows == [
+  expect resumed(overlapping, stuck_from(420, [retaken])).rows == [
     retaken,
     row(4, 420, 421, :doubtful),
     row(5, 421, 481, :doubtful),
@@ -72,6 +62,6 @@ test "the rest of a stretch is doubtful after a retake, with a slice of one step
 
 test "a slice of one step comes between the list's doubt and a page" {
   slice = row(1, 424, 464, :doubtful)
-  expect resume(three_pages, stuck_from(464, [slice])).rows[..3]
+  expect resumed(three_pages, stuck_from(464, [slice])).rows[..3]
     == [slice, row(2, 464, 465, :doubtful), row(3, 465, 616, :page)]
 }

@@ -1,6 +1,10 @@
 // Helpers for tests that run a reel through the machine. They check what holds of every run.
 import ./films { reel_of }
-import ./lists { pictures_of }
+import ./listing { Listing }
+import ./lists { pictures_of, printed, printed_scan }
+import ./progress { Progress }
+import ./readback
+import ./resume
 import ./rig { Machine }
 import ./scan
 import ./simulator { Simulator }
@@ -35,4 +39,28 @@ pub fn checked_scan(description: Str) -> scan.Outcome {
   expect outcome.steps_reversed <= 6 * description.count("splice")
   expect machine.pictures == pictures_of(outcome.catalog.frames)
   outcome
+}
+
+// These give the new list by way of its printed form, as the next command would get it.
+
+pub fn scanned(description: Str) -> Listing {
+  readback.parse(printed_scan(checked_scan(description)))
+}
+
+pub fn resumed(description: Str, list: Listing) -> Listing {
+  film = reel_of(description)
+  progress = Progress(list, film.length)
+  var machine = Simulator.new(film)
+  outcome = with Machine = edit machine { resume.resume_scan(progress) }
+  expect outcome.steps_reversed == machine.steps_reversed
+
+  continued = readback.parse(printed(outcome.list, outcome.steps_reversed))
+  expect continued == outcome.list
+  expect continued.rows.filter(row => row.number <= list.highest) == list.rows
+  expect continued.retired() == list.retired()
+
+  added = continued.rows.filter(row => row.number > list.highest)
+  expect added.all(row => row.start >= progress.from)
+  expect machine.pictures == pictures_of(added)
+  continued
 }
