@@ -1,13 +1,16 @@
 // Helpers for tests that run a reel through the machine. They check what holds of every run.
+import ./corrections
 import ./films { reel_of }
 import ./listing { Listing }
 import ./lists { pictures_of, printed, printed_scan }
 import ./progress { Progress }
 import ./readback
 import ./resume
+import ./retake
+import ./revision { Revision }
 import ./rig { Machine }
 import ./scan
-import ./simulator { Simulator }
+import ./simulator { Picture, Simulator }
 
 data Move { steps: Int, reached: Int }
 
@@ -41,6 +44,11 @@ pub fn checked_scan(description: Str) -> scan.Outcome {
   outcome
 }
 
+// Returns none for a refusal.
+pub fn revision_of(list: Listing, fixes: Str, reel_length: Int) -> Revision? {
+  Revision(list, corrections.parse(fixes, reel_length)) catch _ { return none }
+}
+
 // These give the new list by way of its printed form, as the next command would get it.
 
 pub fn scanned(description: Str) -> Listing {
@@ -63,4 +71,13 @@ pub fn resumed(description: Str, list: Listing) -> Listing {
   expect added.all(row => row.start >= progress.from)
   expect machine.pictures == pictures_of(added)
   continued
+}
+
+// Also returns the pictures that were taken, or else none for a refusal.
+pub fn retaken(description: Str, list: Listing, fixes: Str) -> (Listing, List<Picture>)? {
+  film = reel_of(description)
+  revision = try revision_of(list, fixes, film.length)
+  var machine = Simulator.new(film)
+  outcome = with Machine = edit machine { retake.retake_pages(revision) }
+  (readback.parse(printed(outcome.list, outcome.steps_reversed)), machine.pictures)
 }
