@@ -89,10 +89,7 @@ pub fn Revision.new(take list: Listing, groups: [Group]) -> Revision {
   pending = vet(list, groups)
   var pages = List<Page>(), replacements = List<Replacement>()
   for done, each in pending {
-    invariant every j in 0..pages.size {
-      every i in 0..j { pages[i].position() < pages[j].position() }
-    }
-
+    // The pages so far come before all those that are still to be added.
     invariant every page in pages {
       every later in pending[done..] {
         every other in later.pages { page.position() < other.position() }

@@ -104,8 +104,6 @@ fn RowIndex.new(list: Listing) -> RowIndex {
 
   var by_number = Map<Int, Int>(), retaken = Set<Span>()
   for index, row in list.rows {
-    invariant every number, at in by_number { 0 <= at < index and list.rows[at].number == number }
-
     by_number[row.number] = index
     if row.kind is :retaken { retaken.add(row.steps()) }
   }
@@ -210,11 +208,10 @@ fn refuse_misplaced_pages(pending: [Pending], list: Listing) {
 
   var previous: Page? = none, highest = list.highest
   for j, each in pending {
-    invariant are_in_place(pending[..j], list)
-    invariant are_before((previous?.position() else -1) + 1, pending[..j], [])
-
     for at, page in each.pages {
       invariant are_in_place_after(pending[..j], each.pages[..at], each.rows, list)
+
+      // No page so far is beyond the previous one, so it's enough to compare with that.
       invariant are_before((previous?.position() else -1) + 1, pending[..j], each.pages[..at])
 
       if list.incomplete is some(incomplete) { refuse_a_page_from_the_step_on(page, incomplete) }
