@@ -170,7 +170,7 @@ A splice, fog or a gutter takes up no film. It lies on what follows, starting OF
 ## Limits
 ### Finding pages
 - The camera sees 256 steps, and a page is 80 to 192 steps wide. Anything narrower or wider is still captured, as a doubtful stretch, unless it reads like pages. A foldout with a gutter, even one of only 3 steps, may be listed as two pages, and a scrap that touches a page as a part of it, with no flag.
-- A doubtful stretch of up to 64 steps gets a single capture, which shows at least 96 steps on either side of it.
+- A doubtful stretch of up to 64 steps that touches no page gets a single capture, which shows at least 96 steps on either side of it.
 - A stretch's pictures reach 96 steps beyond it, or where it touches a page, 128 into a page before it and 127 into one after it. A page that sticks out further may be whole in none of them.
 - Doubtful pieces under 64 steps apart are occasionally listed as two stretches, as on the reel `gap 102; page 241; gap 14; splice 18 46; page 150; page 141; page 147; gutter 4 152; page 354; gap 300`, where a semicolon stands for a new line.
 - The sensors can't tell a gutter from the seam between two touching pages. So a boundary that isn't plainly a gap is flagged if the film would also read as pages without it. That's common where a page with a gutter touches another. The rule has these limits:
